@@ -1,0 +1,23 @@
+# Notes
+
+## Open questions about the spec
+- **What is "program order"?** Taken as: the code after a `choose` runs first, and then the
+  alternative that it names, even if that label is earlier in the program. The newest choice is
+  resumed first.
+- **Which memory is the scoreboard?** Taken as a second memory, with its own addresses and its own
+  load and store, so that a stray address can't make a write survive. Every register is ordinary.
+- **How many alternatives does a commit discard?** `commit` discards the newest choice, and
+  `commit_to` every choice since a `mark`.
+- **What does a cycle measure?** The spec gives no timings. An instruction takes one cycle, and one
+  more for each word that it moves to or from the trail or hands to the host.
+
+## Rules that must always hold
+1. After a failure, my registers and memory are exactly as they were at the newest remaining choice.
+2. Nothing that I write to the scoreboard is ever undone.
+3. My alternatives are tried in program order, each once, unless I commit them away.
+4. A commit discards only the choices that I name. It changes no value, and an older choice can
+   still undo everything.
+5. A word is trailed at most once between consecutive choice operations, however often I write it.
+6. The cycle count and the peak trail use are exact, and don't depend on when the host pauses.
+7. A bad program gets an error that says where. It never crashes the host, or passes for a search
+   with no solutions.
