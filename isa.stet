@@ -1,0 +1,145 @@
+// The instruction set, and a program's bytes. README.md says what each instruction does.
+//
+// Numbers are little-endian. A program is a header of 16 bytes, and then 16 for each instruction:
+//
+//   header       "BTP1", then as u32s the words of memory, the words of scoreboard, and the number
+//                of instructions
+//   instruction  a byte each for the opcode and the registers a, b and c, then the target as a u32,
+//                and the constant as an i64
+
+must not panic
+
+pub const register_count = 16
+
+const magic = "BTP1"
+const header_size = 16
+const instruction_size = 16
+
+pub type Register = u8 where it < register_count
+
+// How an operand is written in assembly. The value x is register c plus the constant.
+pub type Operand =
+  | destination  // Register a, which is written.
+  | source       // Register a, which is read.
+  | left         // Register b.
+  | value        // x.
+  | address      // Register b plus x.
+  | target
+
+// An opcode's byte is its position here, so new ones go at the end.
+pub table Opcode | mnemonic: Str | operands: [Operand] {
+  set            | "set"         | [:destination, :value]
+  add            | "add"         | [:destination, :left, :value]
+  subtract       | "sub"         | [:destination, :left, :value]
+  multiply       | "mul"         | [:destination, :left, :value]
+  divide         | "div"         | [:destination, :left, :value]
+  remainder      | "rem"         | [:destination, :left, :value]
+  bit_and        | "and"         | [:destination, :left, :value]
+  bit_or         | "or"          | [:destination, :left, :value]
+  bit_xor        | "xor"         | [:destination, :left, :value]
+  shift_left     | "shl"         | [:destination, :left, :value]
+  shift_right    | "shr"         | [:destination, :left, :value]
+  count_ones     | "popcount"    | [:destination, :value]
+  trailing_zeros | "ctz"         | [:destination, :value]
+  load           | "load"        | [:destination, :address]
+  store          | "store"       | [:source, :address]
+  load_score     | "load_score"  | [:destination, :address]
+  store_score    | "store_score" | [:source, :address]
+  jump           | "jump"        | [:target]
+  if_equal       | "beq"         | [:source, :value, :target]
+  if_not_equal   | "bne"         | [:source, :value, :target]
+  if_less        | "blt"         | [:source, :value, :target]
+  if_at_most     | "ble"         | [:source, :value, :target]
+  if_greater     | "bgt"         | [:source, :value, :target]
+  if_at_least    | "bge"         | [:source, :value, :target]
+  call           | "call"        | [:destination, :target]
+  jump_back      | "return"      | [:source]
+}
+
+pub data Instruction {
+  opcode: Opcode,
+  a: Register = 0,
+  b: Register = 0,
+  c: Register = 0,
+  target: u32 = 0,
+  constant: Int = 0,
+}
+
+pub data Program { memory_size: u32, scoreboard_size: u32, code: List<Instruction> }
+
+// Why some bytes aren't a program. The number is the position of the instruction, from 0.
+pub type Malformed =
+  | bad_header
+  | wrong_size
+  | unknown_opcode(Size)
+  | unknown_register(Size)
+  | writes_r0(Size)
+  | bad_target(Size)
+
+pub Malformed is Shown {
+  fn text(self) -> Text {
+    match self {
+      :bad_header => "the bytes don't begin with a program's header"
+      :wrong_size => "the program isn't the size that its header gives"
+      :unknown_opcode(at) => "instruction {at} has an unknown opcode"
+      :unknown_register(at) => "instruction {at} names a register above r15"
+      :writes_r0(at) => "instruction {at} writes r0, which is always 0"
+      :bad_target(at) => "instruction {at} has a target outside the program"
+    }
+  }
+}
+
+pub fn Instruction.writes_r0(self) -> Bool { @a == 0 and @opcode.operands.has(:destination) }
+
+pub fn encode(program: Program) -> List<u8> {
+  require program.code.size <= u32.max_value()
+
+  var bytes = copy magic.bytes
+  bytes.put_le32(program.memory_size)
+  bytes.put_le32(program.scoreboard_size)
+  bytes.put_le32(u32(program.code.size))
+  for instruction in program.code {
+    bytes.extend([u8(Int(instruction.opcode)), instruction.a, instruction.b, instruction.c])
+    bytes.put_le32(instruction.target)
+    bytes.put_le64(u64.wrap(instruction.constant))
+  }
+
+  bytes
+}
+
+pub fn decode(bytes: [u8]) -> Program fails Malformed {
+  claim if succeeds {
+    bytes.size == header_size + instruction_size * result.code.size
+      and every instruction in result.code {
+        instruction.target < result.code.size and not instruction.writes_r0()
+      }
+  }
+
+  if bytes.size < header_size or not bytes.starts_with(magic) { fail :bad_header }
+  count = Int(bytes.load_le32(12))
+  if bytes.size != header_size + instruction_size * count { fail :wrong_size }
+
+  var code = List<Instruction>()
+  for at in 0..count {
+    start = header_size + instruction_size * at
+    instruction = decode_instruction(bytes[start..start + instruction_size], at)
+    if instruction.writes_r0() { fail :writes_r0(at) }
+    if instruction.target >= count { fail :bad_target(at) }
+    code.push(instruction)
+  }
+
+  Program { memory_size: bytes.load_le32(4), scoreboard_size: bytes.load_le32(8), code }
+}
+
+fn decode_instruction(bytes: [u8], at: Size) -> Instruction fails Malformed {
+  require bytes.size == instruction_size
+
+  Instruction {
+    opcode: Opcode.all.get(bytes[0]) else fail :unknown_opcode(at),
+    a: Register.of(bytes[1]) else fail :unknown_register(at),
+    b: Register.of(bytes[2]) else fail :unknown_register(at),
+    c: Register.of(bytes[3]) else fail :unknown_register(at),
+    target: bytes.load_le32(4),
+    constant: Int.wrap(bytes.load_le64(8)),
+  }
+}

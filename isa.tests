@@ -1,0 +1,48 @@
+// "add r1, r2, r3 - 2", with 258 words of memory and 3 of scoreboard.
+const sample: List<u8> = concat([
+  "BTP1",
+  [2, 1, 0, 0, 3, 0, 0, 0, 1, 0, 0, 0],
+  [1, 1, 2, 3, 0, 0, 0, 0, 254, 255, 255, 255, 255, 255, 255, 255],
+])
+
+test "the format, worked by hand" {
+  add = Instruction { opcode: :add, a: 1, b: 2, c: 3, constant: -2 }
+  program = Program { memory_size: 258, scoreboard_size: 3, code: [add] }
+  expect encode(program) == sample
+  expect decode(sample) == program
+}
+
+test "decoding undoes encoding" (memory_size: u32, scoreboard_size: u32, drawn: List<Instruction>) {
+  code = drawn.map(each_drawn => Instruction {
+    ..each_drawn,
+    a: if each_drawn.writes_r0() { 1 } else { each_drawn.a },
+    target: each_drawn.target % u32(drawn.size),
+  })
+
+  program = Program { memory_size, scoreboard_size, code }
+  expect decode(encode(program)) == program
+}
+
+test "bytes that are cut short or run on are refused" {
+  for size in 0..16 { expect decode(sample[..size]) fails :bad_header }
+  for size in 16..32 { expect decode(sample[..size]) fails :wrong_size }
+  expect decode(sample + [0]) fails :wrong_size
+}
+
+fn sample_with(offset: Size, byte: u8) -> List<u8> {
+  var bytes = copy sample
+  bytes[offset] = byte
+  bytes
+}
+
+test "each bad field is refused" {
+  expect decode(sample_with(3, '2')) fails :bad_header
+  expect decode(sample_with(15, 255)) fails :wrong_size
+  expect decode(sample_with(16, u8(Opcode.all.size))) fails :unknown_opcode(0)
+  for offset in 17..=19 {
+    expect decode(sample_with(offset, 16)) fails :unknown_register(0)
+  }
+
+  expect decode(sample_with(17, 0)) fails :writes_r0(0)
+  expect decode(sample_with(20, 1)) fails :bad_target(0)
+}
