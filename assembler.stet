@@ -1,0 +1,204 @@
+// Turns assembly text into a program. README.md describes the language.
+
+import ./isa { Instruction, Opcode, Program, Register }
+
+pub data AssemblyError { line: Size, problem: Problem }
+
+pub type Problem =
+  | unknown_mnemonic(Text)
+  | operand_count(Size)  // How many it should have.
+  | bad_operand(Text)
+  | bad_name(Text)
+  | duplicate_name(Text)
+  | undefined_name(Text)
+  | out_of_range(Text)
+  | not_a_target(Text)
+  | writes_r0
+
+pub AssemblyError is Shown {
+  fn text(self) -> Text {
+    reason = match @problem {
+      :unknown_mnemonic(word) => "'{word}' isn't an instruction or a directive"
+      :operand_count(count) => "this takes {count.with_noun("operand")}"
+      :bad_operand(text) => "'{text}' isn't the kind of operand that goes here"
+      :bad_name(name) => "'{name}' can't be used as a name"
+      :duplicate_name(name) => "'{name}' is already defined"
+      :undefined_name(name) => "'{name}' isn't defined"
+      :out_of_range(text) => "'{text}' is out of range"
+      :not_a_target(text) => "'{text}' isn't the label of an instruction"
+      :writes_r0 => "r0 is always 0, and can't be written"
+    }
+
+    "line {@line}: {reason}"
+  }
+}
+
+type Symbol { value: Int, is_label: Bool = false }
+
+// An instruction whose operands wait until every label is known.
+type Statement { line: Size, opcode: Opcode, operands: Text }
+
+type Assembler {
+  symbols: Map<Text, Symbol> = Map(),
+  statements: List<Statement> = [],
+  memory_size: u32 = 0,
+  scoreboard_size: u32 = 0,
+}
+
+// What an operand adds up.
+type Sum { registers: List<Register>, constant: Int }
+
+pub fn assemble(source: Str) -> Program fails AssemblyError {
+  var assembler = Assembler {}
+  for index, text in source.lines() {
+    line = index + 1
+    assembler.read_line(text, line) catch problem { fail AssemblyError { line, problem } }
+  }
+
+  var code = List<Instruction>()
+  for statement in assembler.statements {
+    code.push(assembler.instruction(statement) catch problem {
+      fail AssemblyError { line: statement.line, problem }
+    })
+  }
+
+  Program { memory_size: assembler.memory_size, scoreboard_size: assembler.scoreboard_size, code }
+}
+
+fn Assembler.read_line(edit self, text: Str, line: Size) fails Problem {
+  var code = text.cut(';').0.trim()
+  if code.cut(':') is (label, some(after)) {
+    @define(label.trim(), Symbol { value: @statements.size, is_label: true })
+    code = after.trim()
+  }
+
+  if code.is_empty() { return }
+  (word, operands) = first_word(code)
+  match word {
+    ".const" => {
+      (name, value) = first_word(operands)
+      @define(name, Symbol { value: @sum(value, max_registers: 0).constant })
+    }
+    ".memory" => @memory_size = @reserve(operands, @memory_size)
+    ".scoreboard" => @scoreboard_size = @reserve(operands, @scoreboard_size)
+    else => {
+      opcode =
+        Opcode.all.first_where(known => known.mnemonic == word) else fail :unknown_mnemonic(word)
+      @statements.push(Statement { line, opcode, operands })
+    }
+  }
+}
+
+// Names the words that begin at `start`, and returns where they end.
+fn Assembler.reserve(edit self, operands: Str, start: u32) -> u32 fails Problem {
+  (name, size_text) = first_word(operands)
+  size = u32.of(@sum(size_text, max_registers: 0).constant) else fail :out_of_range(size_text)
+  @define(name, Symbol { value: start })
+  start.checked_add(size) else fail :out_of_range(size_text)
+}
+
+fn Assembler.define(edit self, name: Str, symbol: Symbol) fails Problem {
+  if not is_name(name) or register_named(name) is not none { fail :bad_name(name) }
+  if @symbols.has(name) { fail :duplicate_name(name) }
+  @symbols[name] = symbol
+}
+
+fn Assembler.instruction(self, statement: Statement) -> Instruction fails Problem {
+  kinds = statement.opcode.operands
+  texts = statement.operands.split(',').map(text => text.trim())
+  count = if statement.operands.is_empty() { 0 } else { texts.size }
+  if count != kinds.size { fail :operand_count(kinds.size) }
+
+  // A register that an operand leaves out is r0, which adds nothing.
+  var instruction = Instruction { opcode: statement.opcode }
+  for position, kind in kinds {
+    text = texts[position]
+    match kind {
+      :destination | :source => instruction.a = register_named(text) else fail :bad_operand(text)
+      :left => instruction.b = register_named(text) else fail :bad_operand(text)
+      :value => {
+        sum = @sum(text, max_registers: 1)
+        instruction.c = sum.registers.first() else 0
+        instruction.constant = sum.constant
+      }
+      :address => {
+        inside = text.strip_prefix("[")?.strip_suffix("]") else fail :bad_operand(text)
+        sum = @sum(inside, max_registers: 2)
+        instruction.c = sum.registers.first() else 0
+        instruction.b = sum.registers.get(1) else 0
+        instruction.constant = sum.constant
+      }
+      :target => instruction.target = @target(text)
+    }
+  }
+
+  if instruction.writes_r0() { fail :writes_r0 }
+  instruction
+}
+
+fn Assembler.target(self, name: Str) -> u32 fails Problem {
+  symbol = @symbols.get(name) else fail :undefined_name(name)
+  if not symbol.is_label or symbol.value >= @statements.size { fail :not_a_target(name) }
+  u32.of(symbol.value) else fail :out_of_range(name)
+}
+
+// Reads terms that are joined by + and -, as in "board + r1 - 2 * n". A register can only be added.
+fn Assembler.sum(self, text: Str, max_registers: Size) -> Sum fails Problem {
+  // The total is wider than a word so that the lowest word can be written as a negated number.
+  var registers = List<Register>(), total = i128(0)
+  for index, added in text.split('+').list() {
+    for position, term in added.split('-').list() {
+      is_subtracted = position > 0
+      if index == 0 and position == 0 and text.trim().starts_with("-") { continue }
+      if register_named(term.trim()) is some(register) {
+        if is_subtracted or registers.size == max_registers { fail :bad_operand(text) }
+        registers.push(register)
+        continue
+      }
+
+      var product = i128(if is_subtracted { -1 } else { 1 })
+      for factor in term.split('*') {
+        number = @factor(factor.trim()) else fail :bad_operand(text)
+        product = product.checked_mul(number) else fail :out_of_range(text)
+      }
+
+      total = total.checked_add(product) else fail :out_of_range(text)
+    }
+  }
+
+  Sum { registers, constant: Int.of(total) else fail :out_of_range(text) }
+}
+
+// Returns none if the text is neither a name nor a number.
+fn Assembler.factor(self, text: Str) -> i128? fails Problem {
+  if register_named(text) is not none { return none }
+  if is_name(text) {
+    return i128((@symbols.get(text) else fail :undefined_name(text)).value)
+  }
+
+  is_hex = text.starts_with("0x")
+  (digits, radix) = if is_hex { (text.trim_prefix("0x"), 16) } else { (text, 10) }
+  if digits.is_empty() or digits.bytes.any(byte => byte.to_digit(radix) is none) { return none }
+  number = digits.bytes.parse_digits_u64(radix) else fail :out_of_range(text)
+
+  // Hexadecimal gives a word's bits, so that a mask can have its top bit set.
+  if is_hex { i128(Int.wrap(number)) } else { i128(number) }
+}
+
+fn register_named(text: Str) -> Register? {
+  digits = try text.strip_prefix("r")
+  Register.of(try u8.of(try digits.parse_digits(10)))
+}
+
+fn is_name(text: Str) -> Bool {
+  first = text.get(0) else return false
+  not first.is_digit()
+    and text.bytes.all(byte => byte.is_letter() or byte.is_digit() or byte == '_')
+}
+
+const blank = ascii_set(" \t")
+
+fn first_word(text: Str) -> (Str, Str) {
+  end = text.find_in_or_end(blank)
+  (text[..end], text[end..].trim())
+}

@@ -1,0 +1,74 @@
+test "a program with labels, directives and comments" {
+  program = assemble("""
+    ; Names can stand for constants and addresses.
+    .const n 3
+    .memory board n * n
+    .memory\tflags 2
+    .scoreboard best 1
+    top:
+      load r1, [flags + r2 + r3 - 1]  ; A comment: with a colon.
+      blt r1, r4 + n, end
+    end: call r15, top
+    """)
+
+  expect program.memory_size == 11 and program.scoreboard_size == 1
+  expect program.code == [
+    Instruction { opcode: :load, a: 1, b: 3, c: 2, constant: 8 },
+    Instruction { opcode: :if_less, a: 1, c: 4, constant: 3, target: 2 },
+    Instruction { opcode: :call, a: 15, target: 0 },
+  ]
+}
+
+fn constant_in(text: Str) -> Int { assemble("set r1, {text}").code[0].constant }
+
+test constant_in {
+  "-1 - 2 * 3 + 0x10"    => 9
+  "0xffffffffffffffff"   => -1
+  "-9223372036854775808" => Int.min_value()
+}
+
+test "any word can be written in decimal" (word: Int) { expect constant_in("{word}") == word }
+
+fn problem_in(source: Str) -> Problem? {
+  _ = assemble(source) catch error { return error.problem }
+  none
+}
+
+test problem_in {
+  ""                                  => none
+  "nop"                               => :unknown_mnemonic("nop")
+  "add r1, r2"                        => :operand_count(3)
+  "jump"                              => :operand_count(1)
+  "add r1, 2, r2"                     => :bad_operand("2")
+  "set r16, 1"                        => :bad_operand("r16")
+  "set r1,"                           => :bad_operand("")
+  "set r1, 1 +"                       => :bad_operand("1 +")
+  "set r1, 1 - r2"                    => :bad_operand("1 - r2")
+  "set r1, 2 * r2"                    => :bad_operand("2 * r2")
+  "set r1, r2 + r3"                   => :bad_operand("r2 + r3")
+  "load r1, 5"                        => :bad_operand("5")
+  "load r1, [r1+r2+r3]"               => :bad_operand("r1+r2+r3")
+  ".const n r1"                       => :bad_operand("r1")
+  "r1:"                               => :bad_name("r1")
+  ".const 2n 1"                       => :bad_name("2n")
+  "a:\n.const a 1"                    => :duplicate_name("a")
+  "set r1, n"                         => :undefined_name("n")
+  "jump away"                         => :undefined_name("away")
+  "set r1, 9223372036854775808"       => :out_of_range("9223372036854775808")
+  "set r1, 0x10000000000000000"       => :out_of_range("0x10000000000000000")
+  ".memory a -1"                      => :out_of_range("-1")
+  ".memory a 0xffffffff\n.memory b 1" => :out_of_range("1")
+  ".const n 0\njump n"                => :not_a_target("n")
+  "jump end\nend:"                    => :not_a_target("end")
+  "set r0, 1"                         => :writes_r0
+}
+
+test "an error gives its line" {
+  expect assemble("\n\nnop") fails AssemblyError { line: 3, .. }
+  _ = assemble("set r1, 1\r\n\r\njump away\r\nset r1, 2") catch error {
+    expect "{error}" == "line 3: 'away' isn't defined"
+    return
+  }
+
+  expect false
+}
