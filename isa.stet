@@ -54,6 +54,7 @@ pub table Opcode | mnemonic: Str | operands: [Operand] {
   if_at_least    | "bge"         | [:source, :value, :target]
   call           | "call"        | [:destination, :target]
   jump_back      | "return"      | [:source]
+  yield          | "yield"       | [:source, :address]
 }
 
 pub data Instruction {

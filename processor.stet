@@ -1,0 +1,187 @@
+// Runs a program, and stops at each solution.
+
+import system
+import ./isa { Instruction, register_count }
+import ./memory { Memory }
+
+pub type Registers = [Int; register_count]
+
+// The counts are totals since the program started.
+pub data Solution { words: List<Int>, registers: Registers, cycles: Int, peak_trail: Size }
+
+// An instruction that couldn't be carried out. `at` is its position in the program, from 0.
+pub data Fault { at: Size, cause: Cause }
+
+pub type Cause =
+  | bad_address(Int)
+  | bad_scoreboard_address(Int)
+  | division_by_zero
+  | bad_shift(Int)
+  | bad_return(Int)
+  | bad_yield(Int, Int)  // The address and the count.
+  | ran_off_end
+
+pub Fault is Shown {
+  fn text(self) -> Text {
+    reason = match @cause {
+      :bad_address(address) => "address {address} is outside memory"
+      :bad_scoreboard_address(address) => "address {address} is outside the scoreboard"
+      :division_by_zero => "division by zero"
+      :bad_shift(count) => "a shift by {count} isn't from 0 to 63"
+      :bad_return(target) => "a return to {target} is outside the program"
+      :bad_yield(address, count) => "memory doesn't have {count} words at address {address}"
+      :ran_off_end => "the program ran past its last instruction"
+    }
+
+    "instruction {@at}: {reason}"
+  }
+}
+
+// Each case has how many words there are, and then how many there may be.
+pub type DoesNotFit = input(Size, Size) | memory(Size, Size)
+
+pub DoesNotFit is Shown {
+  fn text(self) -> Text {
+    match self {
+      :input(size, room) => "the input has {size} words, and the program's memory has {room}"
+      :memory(size, limit) => "the program asks for {size} words, and max_words is {limit}"
+    }
+  }
+}
+
+pub type Processor {
+  code: List<Instruction>,
+  state: State = :running,
+  pc: Size = 0,
+  pub readonly registers: Registers = [0; register_count],
+  ordinary: Memory,
+  pub readonly scoreboard: List<Int>,
+  pub readonly cycles: Int = 0,
+}
+
+type State = running | exhausted
+
+// Loads a program, with the input at the start of its memory. Everything else starts at 0.
+//
+// A few bytes can ask for gigabytes, so for a program that you don't trust, pass `max_words`, which
+// limits its memory and scoreboard together.
+pub fn Processor.new(
+  bytes: [u8],
+  input: [Int] = [],
+  max_words: Size = system.default_decode_limit,
+) -> Processor fails isa.Malformed | DoesNotFit {
+  program = isa.decode(bytes)
+  words = Int(program.memory_size) + program.scoreboard_size
+  if words > max_words { fail DoesNotFit.memory(words, max_words) }
+  if input.size > program.memory_size { fail DoesNotFit.input(input.size, program.memory_size) }
+
+  Processor {
+    code: program.code,
+    ordinary: Memory(program.memory_size, input),
+    scoreboard: List.filled(program.scoreboard_size, 0),
+  }
+}
+
+pub fn Processor.memory(self) -> [Int] { @ordinary.words }
+
+// The most entries that the trail has held at once.
+pub fn Processor.peak_trail(self) -> Size { @ordinary.peak_trail }
+
+pub Processor is Iterator {
+  // Runs to the next solution, or returns none if there are no more. An instruction that faults
+  // changes nothing, so each later call fails in the same way.
+  fn next(edit self) -> Solution? fails Fault {
+    if @state is :exhausted { return none }
+    loop {
+      at = @pc
+      instruction = @code.get(at) else fail Fault { at, cause: :ran_off_end }
+      Instruction { opcode, a, b, c, target, constant } = instruction
+      x = @registers[c] +% constant
+      var next = at + 1, cost = 1
+      match opcode {
+        :set => @registers[a] = x
+        :add => @registers[a] = @registers[b] +% x
+        :subtract => @registers[a] = @registers[b] -% x
+        :multiply => @registers[a] = @registers[b] *% x
+        :divide => @registers[a] = quotient(@registers[b], divisor(x, at))
+        :remainder => @registers[a] = remainder(@registers[b], divisor(x, at))
+        :bit_and => @registers[a] = @registers[b] & x
+        :bit_or => @registers[a] = @registers[b] | x
+        :bit_xor => @registers[a] = @registers[b] ^ x
+        :shift_left => @registers[a] = @registers[b] <<% shift(x, at)
+        :shift_right => @registers[a] = Int.wrap(u64.wrap(@registers[b]) >> shift(x, at))
+        :count_ones => @registers[a] = u64.wrap(x).count_ones()
+        :trailing_zeros => @registers[a] = u64.wrap(x).trailing_zeros()
+        :load => @registers[a] = @ordinary.words[@address(@registers[b] +% x, at)]
+        :store => cost += Int(@ordinary.write(@address(@registers[b] +% x, at), @registers[a]))
+        :load_score => @registers[a] = @scoreboard[@scoreboard_address(@registers[b] +% x, at)]
+        :store_score => @scoreboard[@scoreboard_address(@registers[b] +% x, at)] = @registers[a]
+        :jump => next = target
+        :if_equal => if @registers[a] == x { next = target }
+        :if_not_equal => if @registers[a] != x { next = target }
+        :if_less => if @registers[a] < x { next = target }
+        :if_at_most => if @registers[a] <= x { next = target }
+        :if_greater => if @registers[a] > x { next = target }
+        :if_at_least => if @registers[a] >= x { next = target }
+        :call => {
+          @registers[a] = next
+          next = target
+        }
+        :jump_back => {
+          next = @registers[a]
+          if not (0 <= next < @code.size) { fail Fault { at, cause: :bad_return(next) } }
+        }
+        :yield => return @yield(@registers[b] +% x, @registers[a], at)
+      }
+
+      @pc = next
+      @cycles += cost
+    }
+  }
+}
+
+fn Processor.yield(edit self, start: Int, count: Int, at: Size) -> Solution fails Fault {
+  if start < 0 or count < 0 or count > @ordinary.words.size - start {
+    fail Fault { at, cause: :bad_yield(start, count) }
+  }
+
+  @state = :exhausted
+  @cycles += 1 + count
+  Solution {
+    words: @ordinary.words[start..start + count],
+    registers: @registers,
+    cycles: @cycles,
+    peak_trail: @peak_trail(),
+  }
+}
+
+fn Processor.address(self, address: Int, at: Size) -> Size fails Fault {
+  if 0 <= address < @ordinary.words.size { return address }
+  fail Fault { at, cause: :bad_address(address) }
+}
+
+fn Processor.scoreboard_address(self, address: Int, at: Size) -> Size fails Fault {
+  if 0 <= address < @scoreboard.size { return address }
+  fail Fault { at, cause: :bad_scoreboard_address(address) }
+}
+
+fn divisor(x: Int, at: Size) -> Int fails Fault {
+  if x != 0 { x } else { fail Fault { at, cause: :division_by_zero } }
+}
+
+fn shift(x: Int, at: Size) -> Int fails Fault {
+  if 0 <= x < 64 { x } else { fail Fault { at, cause: :bad_shift(x) } }
+}
+
+// The lowest word divided by -1 wraps, as its negation does.
+fn quotient(a: Int, b: Int) -> Int {
+  require b != 0
+
+  if b == -1 { 0 -% a } else { a / b }
+}
+
+fn remainder(a: Int, b: Int) -> Int {
+  require b != 0
+
+  if b == -1 { 0 } else { a % b }
+}
