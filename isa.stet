@@ -55,6 +55,9 @@ pub table Opcode | mnemonic: Str | operands: [Operand] {
   call           | "call"        | [:destination, :target]
   jump_back      | "return"      | [:source]
   yield          | "yield"       | [:source, :address]
+  choose         | "choose"      | [:target]
+  pick           | "pick"        | [:destination, :left, :value]
+  backtrack      | "fail"        | []
 }
 
 pub data Instruction {

@@ -66,6 +66,15 @@ pub inline fn Memory.restore(edit self) -> Size {
   restored
 }
 
+// Takes memory back to the newest choice, and closes it. Returns how many words it restored.
+pub inline fn Memory.restore_and_close(edit self) -> Size {
+  require @depth() > 0
+
+  restored = @restore()
+  @starts.truncate(@starts.size - 1)
+  restored
+}
+
 // Discards all but the oldest `depth` choices. Returns how many trail entries it had to review.
 //
 // The newest remaining choice inherits the entries of the discarded ones, but only the oldest for

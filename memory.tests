@@ -76,8 +76,7 @@ test "it agrees with a copy of memory for each choice" (steps: List<Step>) {
 
   // Every choice that's left can still be returned to.
   for depth, snapshot in reverse snapshots {
-    _ = memory.restore()
-    expect memory.words == snapshot.words
-    _ = memory.commit_to(Depth(depth))
+    expect memory.restore_and_close() == snapshot.written.size
+    expect memory.words == snapshot.words and memory.depth() == depth
   }
 }

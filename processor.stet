@@ -1,7 +1,7 @@
 // Runs a program, and stops at each solution.
 
 import system
-import ./isa { Instruction, register_count }
+import ./isa { Instruction, Register, register_count }
 import ./memory { Memory }
 
 pub type Registers = [Int; register_count]
@@ -55,11 +55,20 @@ pub type Processor {
   pc: Size = 0,
   pub readonly registers: Registers = [0; register_count],
   ordinary: Memory,
+  choices: List<Choice> = [],  // Oldest first, and one for each that's open in `ordinary`.
   pub readonly scoreboard: List<Int>,
   pub readonly cycles: Int = 0,
 }
 
-type State = running | exhausted
+// `failing` is between a failure or a solution and the return to a choice.
+type State = running | failing | exhausted
+
+// Registers are few and written all the time, so a choice copies them instead of trailing them.
+type Choice { registers: Registers, resume_at: Size, alternatives: Alternatives }
+
+// A pick's choice stays open during its last value too. Otherwise a `commit` that was meant for it
+// would sometimes discard an older choice instead.
+type Alternatives = one | values(Register, Int, Int)  // The next value, and the end of the range.
 
 // Loads a program, with the input at the start of its memory. Everything else starts at 0.
 //
@@ -84,6 +93,12 @@ pub fn Processor.new(
 
 pub fn Processor.memory(self) -> [Int] { @ordinary.words }
 
+// How many choices are open.
+pub fn Processor.depth(self) -> Size { @choices.size }
+
+// How many entries the trail holds now.
+pub fn Processor.trail_size(self) -> Size { @ordinary.trail_size() }
+
 // The most entries that the trail has held at once.
 pub fn Processor.peak_trail(self) -> Size { @ordinary.peak_trail }
 
@@ -91,8 +106,16 @@ pub Processor is Iterator {
   // Runs to the next solution, or returns none if there are no more. An instruction that faults
   // changes nothing, so each later call fails in the same way.
   fn next(edit self) -> Solution? fails Fault {
-    if @state is :exhausted { return none }
     loop {
+      match @state {
+        :running => {}
+        :failing => {
+          @backtrack()
+          continue
+        }
+        :exhausted => return none
+      }
+
       at = @pc
       instruction = @code.get(at) else fail Fault { at, cause: :ran_off_end }
       Instruction { opcode, a, b, c, target, constant } = instruction
@@ -132,6 +155,21 @@ pub Processor is Iterator {
           if not (0 <= next < @code.size) { fail Fault { at, cause: :bad_return(next) } }
         }
         :yield => return @yield(@registers[b] +% x, @registers[a], at)
+        :choose => @open_choice(target, :one)
+        :pick => {
+          first = @registers[b]
+          if first < x {
+            @open_choice(next, :values(a, first + 1, x))
+            @registers[a] = first
+          } else {
+            @state = :failing
+            continue
+          }
+        }
+        :backtrack => {
+          @state = :failing
+          continue
+        }
       }
 
       @pc = next
@@ -140,12 +178,45 @@ pub Processor is Iterator {
   }
 }
 
+fn Processor.open_choice(edit self, resume_at: Size, alternatives: Alternatives) {
+  @choices.push(Choice { registers: @registers, resume_at, alternatives })
+  @ordinary.open_choice()
+}
+
+// Returns to the newest choice. If that's a pick with no values left, the state is still `failing`.
+fn Processor.backtrack(edit self) {
+  @cycles += 1
+  if @choices.is_empty() {
+    @state = :exhausted
+    return
+  }
+
+  newest = @choices.size - 1
+  edit choice = @choices[newest]
+  @registers = choice.registers
+  @pc = choice.resume_at
+  match choice.alternatives {
+    :values(register, value, end) if value < end => {
+      choice.alternatives = :values(register, value + 1, end)
+      @registers[register] = value
+      @cycles += @ordinary.restore()
+      @state = :running
+      return
+    }
+    :values(_, _, _) => {}
+    :one => @state = :running
+  }
+
+  @cycles += @ordinary.restore_and_close()
+  @choices.truncate(newest)
+}
+
 fn Processor.yield(edit self, start: Int, count: Int, at: Size) -> Solution fails Fault {
   if start < 0 or count < 0 or count > @ordinary.words.size - start {
     fail Fault { at, cause: :bad_yield(start, count) }
   }
 
-  @state = :exhausted
+  @state = :failing
   @cycles += 1 + count
   Solution {
     words: @ordinary.words[start..start + count],

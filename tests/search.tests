@@ -1,0 +1,94 @@
+// Choosing and failing, on programs that are small enough to work out by hand.
+
+import backtrack { Processor, assemble }
+
+// Returns r1 and r2 from each solution.
+fn pairs(source: Str) -> List<(Int, Int)> {
+  Processor(assemble(source)).map(solution => (solution.registers[1], solution.registers[2]))
+}
+
+test "alternatives are tried in program order, and the newest choice first" {
+  found = pairs("""
+            choose second
+            set r1, 1
+            jump inner
+    second: choose third
+            set r1, 2
+            jump inner
+    third:  set r1, 3
+    inner:  choose other
+            yield r0, [0]
+    other:  set r2, 1
+            yield r0, [0]
+    """)
+
+  expect found == [(1, 0), (1, 1), (2, 0), (2, 1), (3, 0), (3, 1)]
+}
+
+test "a pick counts upward, and fails if its range is empty" {
+  found = pairs("pick r1, r0, 4\npick r2, r1, 2\nyield r0, [0]")
+  expect found == [(0, 0), (0, 1), (1, 1)]
+}
+
+test "a pick may use its own register as a bound, and reach the highest word" {
+  highest = Int.max_value()
+  found = pairs("set r1, {highest - 2}\npick r1, r1, r1 + 2\nyield r0, [0]")
+  expect found == [(highest - 2, 0), (highest - 1, 0)]
+}
+
+test "a failure restores every register and word, and leaves the scoreboard" {
+  var source = ".memory cells 16\n.scoreboard scores 16\n"
+  for r in 1..16 { source.add("set r{r}, {100 + r}\nstore r{r}, [{r}]\n") }
+  source.add("choose back\n")
+  for r in 1..16 {
+    source.add("set r{r}, {-r}\nstore r{r}, [{r}]\nstore_score r{r}, [{r}]\n")
+  }
+
+  source.add("fail\nback: yield r0, [0]")
+
+  var processor = Processor(assemble(source))
+  solution = processor.next() else panic("no solution")
+  for r in 1..16 {
+    expect solution.registers[r] == 100 + r and processor.memory()[r] == 100 + r
+    expect processor.scoreboard[r] == -r
+  }
+
+  expect solution.peak_trail == 15 and processor.trail_size() == 0
+}
+
+test "a word that's written in a loop is trailed once for each value of a pick" {
+  var processor = Processor(assemble("""
+    .memory total 1
+           pick r1, r0, 3
+    again: load r3, [total]
+           add r3, r3, r1
+           store r3, [total]
+           add r2, r2, 1
+           blt r2, 100, again
+           set r2, 1
+           yield r2, [total]
+    """))
+
+  // A value costs 1 to pick or resume, 500 for the loop, 1 to trail and 3 to yield. Each one after
+  // the first costs 1 more, to restore the word.
+  for (total, cycles) in [(0, 505), (100, 1011), (200, 1517)] {
+    solution = processor.next() else panic("too few solutions")
+    expect solution.words == [total] and solution.cycles == cycles and solution.peak_trail == 1
+  }
+
+  // It returns to the spent pick, restores the word, and fails once more.
+  for _ in 0..2 { expect processor.next() is none and processor.cycles == 1520 }
+}
+
+test "a failure can return into a subroutine that has already returned" {
+  found = pairs("""
+         call r15, bit
+         set r1, r2
+         call r15, bit
+         yield r0, [0]
+    bit: pick r2, r0, 2
+         return r15
+    """)
+
+  expect found == [(0, 0), (0, 1), (1, 0), (1, 1)]
+}
