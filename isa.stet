@@ -58,6 +58,9 @@ pub table Opcode | mnemonic: Str | operands: [Operand] {
   choose         | "choose"      | [:target]
   pick           | "pick"        | [:destination, :left, :value]
   backtrack      | "fail"        | []
+  commit         | "commit"      | []
+  mark           | "mark"        | [:destination]
+  commit_to      | "commit_to"   | [:value]
 }
 
 pub data Instruction {

@@ -2,7 +2,7 @@
 
 import system
 import ./isa { Instruction, Register, register_count }
-import ./memory { Memory }
+import ./memory { Depth, Memory }
 
 pub type Registers = [Int; register_count]
 
@@ -19,6 +19,7 @@ pub type Cause =
   | bad_shift(Int)
   | bad_return(Int)
   | bad_yield(Int, Int)  // The address and the count.
+  | bad_commit(Int)      // The depth that it would have left.
   | ran_off_end
 
 pub Fault is Shown {
@@ -30,6 +31,8 @@ pub Fault is Shown {
       :bad_shift(count) => "a shift by {count} isn't from 0 to 63"
       :bad_return(target) => "a return to {target} is outside the program"
       :bad_yield(address, count) => "memory doesn't have {count} words at address {address}"
+      :bad_commit(depth) if depth < 0 => "a commit would discard more choices than are open"
+      :bad_commit(depth) => "a commit would keep {depth.with_noun("choice")}, and fewer are open"
       :ran_off_end => "the program ran past its last instruction"
     }
 
@@ -170,6 +173,9 @@ pub Processor is Iterator {
           @state = :failing
           continue
         }
+        :commit => cost += @commit_to(@choices.size - 1, at)
+        :mark => @registers[a] = @choices.size
+        :commit_to => cost += @commit_to(x, at)
       }
 
       @pc = next
@@ -209,6 +215,13 @@ fn Processor.backtrack(edit self) {
 
   @cycles += @ordinary.restore_and_close()
   @choices.truncate(newest)
+}
+
+// Keeps only the oldest `depth` choices. Returns how many trail entries it had to review.
+fn Processor.commit_to(edit self, depth: Int, at: Size) -> Size fails Fault {
+  if not (0 <= depth <= @choices.size) { fail Fault { at, cause: :bad_commit(depth) } }
+  @choices.truncate(depth)
+  @ordinary.commit_to(Depth(depth))
 }
 
 fn Processor.yield(edit self, start: Int, count: Int, at: Size) -> Solution fails Fault {

@@ -85,6 +85,9 @@ test cause_of {
   "yield r1, [1]", -1       => :bad_yield(1, -1)
   "yield r1, [r1]", highest => :bad_yield(highest, highest)
   "yield r0, [r1]", lowest  => :bad_yield(lowest, 0)
+  "commit", 0               => :bad_commit(-1)
+  "commit_to r1", 0         => none
+  "commit_to r1", 1         => :bad_commit(1)
 }
 
 test "a fault changes nothing, and is reported again" {

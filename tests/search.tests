@@ -1,4 +1,4 @@
-// Choosing and failing, on programs that are small enough to work out by hand.
+// Choosing, failing and committing, on programs that are small enough to work out by hand.
 
 import backtrack { Processor, assemble }
 
@@ -91,4 +91,56 @@ test "a failure can return into a subroutine that has already returned" {
     """)
 
   expect found == [(0, 0), (0, 1), (1, 0), (1, 1)]
+}
+
+test "a commit discards only the newest choice, even on a pick's last value" {
+  found = pairs("""
+          pick r1, r0, 3
+          pick r2, r0, 3
+          bge r2, r1, keep
+          fail
+    keep: commit
+          yield r0, [0]
+    """)
+
+  expect found == [(0, 0), (1, 1), (2, 2)]
+  expect pairs("pick r1, r0, 2\npick r2, r0, 1\ncommit\nyield r0, [0]") == [(0, 0), (1, 0)]
+}
+
+test "commit_to discards every choice since its mark" {
+  found = pairs("""
+           pick r1, r0, 2
+           mark r3
+           pick r2, r0, 5
+           choose never
+           pick r4, r0, 5
+           commit_to r3
+           yield r0, [0]
+    never: div r1, r1, 0
+    """)
+
+  expect found == [(0, 0), (1, 0)]
+}
+
+test "what was written under a committed choice is kept, until an older choice undoes it" {
+  solutions = Processor(
+    assemble("""
+      .memory cells 2
+             set r1, 2
+             choose outer
+             store r1, [0]
+             choose outer
+             set r2, 5
+             store r2, [0]
+             store r2, [1]
+             commit
+             store r1, [1]
+             yield r1, [0]
+      outer: yield r1, [0]
+      """),
+    [7, 8],
+  ).list()
+
+  expect solutions.map(solution => solution.words) == [[5, 2], [7, 8]]
+  expect solutions.all(solution => solution.peak_trail == 3)
 }
