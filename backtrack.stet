@@ -10,6 +10,7 @@ import ./processor
 
 pub type Processor = processor.Processor
 pub type Solution = processor.Solution
+pub type Outcome = processor.Outcome
 
 pub type AssemblyError = assembler.AssemblyError
 pub type Problem = assembler.Problem

@@ -9,6 +9,8 @@ pub type Registers = [Int; register_count]
 // The counts are totals since the program started.
 pub data Solution { words: List<Int>, registers: Registers, cycles: Int, peak_trail: Size }
 
+pub type Outcome = solution(Solution) | paused | exhausted
+
 // An instruction that couldn't be carried out. `at` is its position in the program, from 0.
 pub data Fault { at: Size, cause: Cause }
 
@@ -106,81 +108,93 @@ pub fn Processor.trail_size(self) -> Size { @ordinary.trail_size() }
 pub fn Processor.peak_trail(self) -> Size { @ordinary.peak_trail }
 
 pub Processor is Iterator {
-  // Runs to the next solution, or returns none if there are no more. An instruction that faults
-  // changes nothing, so each later call fails in the same way.
+  // Runs to the next solution, however long that takes, or returns none if there are no more.
   fn next(edit self) -> Solution? fails Fault {
     loop {
-      match @state {
-        :running => {}
-        :failing => {
-          @backtrack()
-          continue
-        }
+      match take @run(Int.max_value()) {
+        :solution(solution) => return solution
         :exhausted => return none
+        :paused => {}
       }
+    }
+  }
+}
 
-      at = @pc
-      instruction = @code.get(at) else fail Fault { at, cause: :ran_off_end }
-      Instruction { opcode, a, b, c, target, constant } = instruction
-      x = @registers[c] +% constant
-      var next = at + 1, cost = 1
-      match opcode {
-        :set => @registers[a] = x
-        :add => @registers[a] = @registers[b] +% x
-        :subtract => @registers[a] = @registers[b] -% x
-        :multiply => @registers[a] = @registers[b] *% x
-        :divide => @registers[a] = quotient(@registers[b], divisor(x, at))
-        :remainder => @registers[a] = remainder(@registers[b], divisor(x, at))
-        :bit_and => @registers[a] = @registers[b] & x
-        :bit_or => @registers[a] = @registers[b] | x
-        :bit_xor => @registers[a] = @registers[b] ^ x
-        :shift_left => @registers[a] = @registers[b] <<% shift(x, at)
-        :shift_right => @registers[a] = Int.wrap(u64.wrap(@registers[b]) >> shift(x, at))
-        :count_ones => @registers[a] = u64.wrap(x).count_ones()
-        :trailing_zeros => @registers[a] = u64.wrap(x).trailing_zeros()
-        :load => @registers[a] = @ordinary.words[@address(@registers[b] +% x, at)]
-        :store => cost += Int(@ordinary.write(@address(@registers[b] +% x, at), @registers[a]))
-        :load_score => @registers[a] = @scoreboard[@scoreboard_address(@registers[b] +% x, at)]
-        :store_score => @scoreboard[@scoreboard_address(@registers[b] +% x, at)] = @registers[a]
-        :jump => next = target
-        :if_equal => if @registers[a] == x { next = target }
-        :if_not_equal => if @registers[a] != x { next = target }
-        :if_less => if @registers[a] < x { next = target }
-        :if_at_most => if @registers[a] <= x { next = target }
-        :if_greater => if @registers[a] > x { next = target }
-        :if_at_least => if @registers[a] >= x { next = target }
-        :call => {
-          @registers[a] = next
-          next = target
-        }
-        :jump_back => {
-          next = @registers[a]
-          if not (0 <= next < @code.size) { fail Fault { at, cause: :bad_return(next) } }
-        }
-        :yield => return @yield(@registers[b] +% x, @registers[a], at)
-        :choose => @open_choice(target, :one)
-        :pick => {
-          first = @registers[b]
-          if first < x {
-            @open_choice(next, :values(a, first + 1, x))
-            @registers[a] = first
-          } else {
-            @state = :failing
-            continue
-          }
-        }
-        :backtrack => {
+// Runs to the next solution, but pauses before any instruction once it has spent `max_cycles`. So
+// `run(1)` is a single step, and the last instruction can go over by the words that it moves.
+//
+// An instruction that faults changes nothing, so each later call fails in the same way.
+pub fn Processor.run(edit self, max_cycles: Int) -> Outcome fails Fault {
+  deadline = @cycles.saturating_add(max_cycles)
+  loop {
+    if @state is :exhausted { return :exhausted }
+    if @cycles >= deadline { return :paused }
+    if @state is :failing {
+      @backtrack()
+      continue
+    }
+
+    at = @pc
+    instruction = @code.get(at) else fail Fault { at, cause: :ran_off_end }
+    Instruction { opcode, a, b, c, target, constant } = instruction
+    x = @registers[c] +% constant
+    var next = at + 1, cost = 1
+    match opcode {
+      :set => @registers[a] = x
+      :add => @registers[a] = @registers[b] +% x
+      :subtract => @registers[a] = @registers[b] -% x
+      :multiply => @registers[a] = @registers[b] *% x
+      :divide => @registers[a] = quotient(@registers[b], divisor(x, at))
+      :remainder => @registers[a] = remainder(@registers[b], divisor(x, at))
+      :bit_and => @registers[a] = @registers[b] & x
+      :bit_or => @registers[a] = @registers[b] | x
+      :bit_xor => @registers[a] = @registers[b] ^ x
+      :shift_left => @registers[a] = @registers[b] <<% shift(x, at)
+      :shift_right => @registers[a] = Int.wrap(u64.wrap(@registers[b]) >> shift(x, at))
+      :count_ones => @registers[a] = u64.wrap(x).count_ones()
+      :trailing_zeros => @registers[a] = u64.wrap(x).trailing_zeros()
+      :load => @registers[a] = @ordinary.words[@address(@registers[b] +% x, at)]
+      :store => cost += Int(@ordinary.write(@address(@registers[b] +% x, at), @registers[a]))
+      :load_score => @registers[a] = @scoreboard[@scoreboard_address(@registers[b] +% x, at)]
+      :store_score => @scoreboard[@scoreboard_address(@registers[b] +% x, at)] = @registers[a]
+      :jump => next = target
+      :if_equal => if @registers[a] == x { next = target }
+      :if_not_equal => if @registers[a] != x { next = target }
+      :if_less => if @registers[a] < x { next = target }
+      :if_at_most => if @registers[a] <= x { next = target }
+      :if_greater => if @registers[a] > x { next = target }
+      :if_at_least => if @registers[a] >= x { next = target }
+      :call => {
+        @registers[a] = next
+        next = target
+      }
+      :jump_back => {
+        next = @registers[a]
+        if not (0 <= next < @code.size) { fail Fault { at, cause: :bad_return(next) } }
+      }
+      :yield => return :solution(@yield(@registers[b] +% x, @registers[a], at))
+      :choose => @open_choice(target, :one)
+      :pick => {
+        first = @registers[b]
+        if first < x {
+          @open_choice(next, :values(a, first + 1, x))
+          @registers[a] = first
+        } else {
           @state = :failing
           continue
         }
-        :commit => cost += @commit_to(@choices.size - 1, at)
-        :mark => @registers[a] = @choices.size
-        :commit_to => cost += @commit_to(x, at)
       }
-
-      @pc = next
-      @cycles += cost
+      :backtrack => {
+        @state = :failing
+        continue
+      }
+      :commit => cost += @commit_to(@choices.size - 1, at)
+      :mark => @registers[a] = @choices.size
+      :commit_to => cost += @commit_to(x, at)
     }
+
+    @pc = next
+    @cycles += cost
   }
 }
 

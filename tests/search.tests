@@ -144,3 +144,24 @@ test "what was written under a committed choice is kept, until an older choice u
   expect solutions.map(solution => solution.words) == [[5, 2], [7, 8]]
   expect solutions.all(solution => solution.peak_trail == 3)
 }
+
+test "a program that never ends pauses when its cycles are spent" {
+  var processor = Processor(assemble("again: choose again\njump again"))
+  expect processor.run(0) is :paused and processor.run(-1) is :paused and processor.cycles == 0
+  expect processor.run(100) is :paused and processor.cycles == 100 and processor.depth() == 50
+  expect processor.run(1) is :paused and processor.cycles == 101 and processor.depth() == 51
+}
+
+test "pausing changes no solution and no count" (budget: u8) {
+  bytes = assemble(".memory a 3\npick r1, r0, 3\npick r2, r0, r1\nstore r1, [r2]\nyield r1, [0]")
+  var paused = Processor(bytes), unpaused = Processor(bytes)
+  loop {
+    match paused.run(Int(budget) + 1) {
+      :solution(solution) => expect unpaused.next() == solution
+      :paused => {}
+      :exhausted => break
+    }
+  }
+
+  expect unpaused.next() is none and paused.cycles == unpaused.cycles
+}
