@@ -1,0 +1,83 @@
+// Runs the same programs on the processor and on the plain model, and compares all that a host
+// sees.
+
+import backtrack { Fault, Outcome, Processor, assemble }
+import random
+import ./model { Model }
+
+type Ending = outcome(Outcome) | fault(Fault)
+
+// Runs both for up to `rounds` calls, each of at most `max_budget` cycles.
+fn compare(bytes: [u8], input: [Int], rounds: Int, max_budget: Int, edit rng: random.Rng) {
+  var processor = Processor(bytes, input), model = Model(bytes, input)
+  for _ in 0..rounds {
+    budget = 1 + rng.below(max_budget)
+    actual = Ending.outcome(processor.run(budget)) catch fault { :fault(fault) }
+    expected = Ending.outcome(model.run(budget)) catch fault { :fault(fault) }
+    expect actual == expected
+    expect processor.registers == model.registers and processor.memory() == model.memory
+    expect processor.scoreboard == model.scoreboard and processor.depth() == model.choices.size
+    expect processor.cycles == model.cycles and processor.trail_size() == model.trail_size()
+    expect processor.peak_trail() == model.peak_trail
+    if actual is :fault(_) | :outcome(:exhausted) { return }
+  }
+}
+
+// A line that seldom faults, so that a search gets deep. It has few registers and addresses, so
+// that lines interfere, and mostly jumps forward, so that it reaches a failure.
+fn search_line(at: Int, size: Int, edit rng: random.Rng) -> Text {
+  (a, b, n) = (1 + rng.below(3), rng.below(4), rng.below(4))
+  target = if rng.below(8) == 0 { rng.below(size) } else { min(at + 1 + rng.below(4), size) }
+  match rng.below(20) {
+    0..=2 => "choose l{target}"
+    3 | 4 => "pick r{a}, r0, {n}"
+    5..=8 => "add r{a}, r{a}, r{b} + 1\nstore r{a}, [{n}]"
+    9 => "and r{a}, r{a}, 3\nstore r{b}, [r{a}]"
+    10 => "load r{a}, [{n}]"
+    11 => "load_score r{a}, [0]\nadd r{a}, r{a}, 1\nstore_score r{a}, [0]"
+    12 => "blt r{a}, r{b}, l{target}"
+    13 => "and r{a}, r{a}, 1\nbeq r{a}, 0, dead"
+    14 | 15 => "mark r5\nbeq r5, 0, l{at + 1}\ncommit"
+    16 => "mark r5\nblt r5, {n}, l{at + 1}\ncommit_to r5 - {n}"
+    17 => "choose l{target}\nset r5, 4\nyield r5, [0]"
+    18 => "choose l{target}\nfail"
+    else => "bge r{a}, {n}, l{target}"
+  }
+}
+
+test "random searches agree with the model" (seed: u64) {
+  var rng = random.new(seed)
+  for max_budget in [1, 8, 100] {
+    size = 1 + rng.below(30)
+    var source = ".memory cells 4\n.scoreboard count 1\n"
+    for at in 0..size { source.add("l{at}: {search_line(at, size, edit rng)}\n") }
+    source.add("l{size}: set r5, 4\nyield r5, [0]\ndead: fail")
+    compare(assemble(source), [5, 6, 7], 2000 / (4 + max_budget), max_budget, edit rng)
+  }
+}
+
+const constants = [0, 0, 0, 1, 1, 2, 3, 4, -1, 63, 64, Int.min_value(), Int.max_value()]
+
+// Any opcode with any fields, including those that it doesn't use.
+fn arbitrary_program(edit rng: random.Rng) -> List<u8> {
+  size = 1 + rng.below(12)
+  var bytes = copy "BTP1".bytes
+  for field in [4, 2, size] { bytes.put_le32(u32(field)) }
+  for _ in 0..size {
+    for field in [rng.below(33), 1 + rng.below(3), rng.below(4), rng.below(4)] {
+      bytes.push(u8(field))
+    }
+
+    bytes.put_le32(u32(rng.below(size)))
+    bytes.put_le64(u64.wrap(constants[rng.below(constants.size)]))
+  }
+
+  bytes
+}
+
+test "arbitrary instructions agree with the model" (seed: u64, word: Int) {
+  var rng = random.new(seed)
+  for _ in 0..50 {
+    compare(arbitrary_program(edit rng), [word, 1], 20, 4, edit rng)
+  }
+}

@@ -1,0 +1,215 @@
+// A plain processor with no trail: each choice has a whole copy of the registers and memory. It
+// reads the program's bytes itself, and shares no code with the real one.
+
+import backtrack { Cause, Fault, Outcome, Solution }
+
+// In the order of their bytes.
+type Opcode =
+  | set
+  | add
+  | sub
+  | mul
+  | div
+  | rem
+  | bit_and
+  | bit_or
+  | xor
+  | shl
+  | shr
+  | popcount
+  | ctz
+  | load
+  | store
+  | load_score
+  | store_score
+  | jump
+  | beq
+  | bne
+  | blt
+  | ble
+  | bgt
+  | bge
+  | call
+  | return_to
+  | yield
+  | choose
+  | pick
+  | failure
+  | commit
+  | mark
+  | commit_to
+
+type Choice {
+  registers: [Int; 16],
+  memory: List<Int>,
+  resume_at: Int,
+  pick: Pick?,
+  written: Set<Int> = Set(),  // The addresses that a trail would hold for this choice.
+}
+
+type Pick { register: Int, value: Int, end: Int }
+
+pub data Model {
+  code: List<u8>,
+  memory: List<Int>,
+  scoreboard: List<Int>,
+  registers: [Int; 16] = [0; 16],
+  pc: Int = 0,
+  choices: List<Choice> = [],
+  must_fail: Bool = false,
+  is_exhausted: Bool = false,
+  cycles: Int = 0,
+  peak_trail: Int = 0,
+}
+
+pub fn Model.new(bytes: [u8], input: [Int]) -> Model {
+  var memory = copy input
+  memory.grow_to(bytes.load_le32(4), 0)
+  Model { code: bytes[16..], memory, scoreboard: List.filled(bytes.load_le32(8), 0) }
+}
+
+pub fn Model.trail_size(self) -> Int { @choices.sum(choice => choice.written.size) }
+
+pub fn Model.run(edit self, max_cycles: Int) -> Outcome {
+  start = @cycles
+  while not @is_exhausted and @cycles - start < max_cycles {
+    if @must_fail {
+      @return_to_choice()
+    } else if @step() is some(words) {
+      return :solution(Solution {
+        words,
+        registers: @registers,
+        cycles: @cycles,
+        peak_trail: @peak_trail,
+      })
+    }
+  }
+
+  if @is_exhausted { :exhausted } else { :paused }
+}
+
+fn Model.return_to_choice(edit self) {
+  @cycles += 1
+  choice = @choices.pop() else {
+    @is_exhausted = true
+    return
+  }
+
+  @cycles += choice.written.size
+  (@registers, @memory, @pc) = (choice.registers, choice.memory, choice.resume_at)
+  if choice.pick is some(last) {
+    if last.value + 1 == last.end { return }
+    @try_value(Pick { ..last, value: last.value + 1 })
+  }
+
+  @must_fail = false
+}
+
+fn Model.try_value(edit self, pick: Pick) {
+  @choices.push(Choice { registers: @registers, memory: @memory, resume_at: @pc, pick })
+  @registers[pick.register] = pick.value
+}
+
+// Returns the words of a yield.
+fn Model.step(edit self) -> List<Int>? {
+  at = @pc
+  bytes = copy (@code.slice(16 * at, 16 * at + 16) else fail Fault { at, cause: :ran_off_end })
+  (opcode, a) = (Opcode.all[bytes[0]], Int(bytes[1]))
+  (ra, rb) = (@registers[a], @registers[bytes[2]])
+  target = Int(bytes.load_le32(4))
+  x = Int.wrap(i128(@registers[bytes[3]]) + i128(bytes.load_le64(8)))
+  address = Int.wrap(i128(rb) + x)
+  depth = if opcode is :commit { @choices.size - 1 } else { x }
+
+  cause: Cause? = match opcode {
+    :div | :rem if x == 0 => :division_by_zero
+    :shl | :shr if x < 0 or x > 63 => :bad_shift(x)
+    :load | :store if @memory.get(address) is none => :bad_address(address)
+    :load_score | :store_score if @scoreboard.get(address) is none =>
+      :bad_scoreboard_address(address)
+    :return_to if ra < 0 or ra >= @code.size / 16 => :bad_return(ra)
+    :yield if address < 0 or ra < 0 or i128(address) + ra > @memory.size => :bad_yield(address, ra)
+    :commit | :commit_to if depth < 0 or depth > @choices.size => :bad_commit(depth)
+    else => none
+  }
+
+  if cause is some(found) { fail Fault { at, cause: found } }
+
+  // A failure's cycle is counted when it returns to a choice.
+  if opcode is :failure or (opcode is :pick and rb >= x) {
+    @must_fail = true
+    return none
+  }
+
+  @pc += 1
+  @cycles += 1
+  match opcode {
+    :load => @registers[a] = @memory[address]
+    :store => @store(address, ra)
+    :load_score => @registers[a] = @scoreboard[address]
+    :store_score => @scoreboard[address] = ra
+    :jump => @pc = target
+    :beq => if ra == x { @pc = target }
+    :bne => if ra != x { @pc = target }
+    :blt => if ra < x { @pc = target }
+    :ble => if ra <= x { @pc = target }
+    :bgt => if ra > x { @pc = target }
+    :bge => if ra >= x { @pc = target }
+    :call => (@registers[a], @pc) = (at + 1, target)
+    :return_to => @pc = ra
+    :yield => {
+      @cycles += ra
+      @must_fail = true
+      return copy @memory[address..address + ra]
+    }
+    :choose => @choices.push(Choice {
+      registers: @registers,
+      memory: @memory,
+      resume_at: target,
+      pick: none,
+    })
+    :pick => @try_value(Pick { register: a, value: rb, end: x })
+    :commit | :commit_to => @commit_to(depth)
+    :mark => @registers[a] = @choices.size
+    else => @registers[a] = arithmetic(opcode, rb, x)
+  }
+
+  none
+}
+
+fn Model.store(edit self, address: Int, value: Int) {
+  @memory[address] = value
+  if @choices.is_empty() or @choices[@choices.size - 1].written.has(address) { return }
+  @choices[@choices.size - 1].written.add(address)
+  @cycles += 1
+  @peak_trail = max(@peak_trail, @trail_size())
+}
+
+fn Model.commit_to(edit self, depth: Int) {
+  for discarded in @choices.split_off(depth) {
+    @cycles += discarded.written.size
+    if depth > 0 { @choices[depth - 1].written.add_all(discarded.written) }
+  }
+}
+
+fn arithmetic(opcode: Opcode, b: Int, x: Int) -> Int {
+  wide = i128(b)
+  match opcode {
+    :set => x
+    :add => Int.wrap(wide + x)
+    :sub => Int.wrap(wide - x)
+    :mul => Int.wrap(wide * x)
+    :div => Int.wrap(wide / x)
+    :rem => Int.wrap(wide % x)
+    :bit_and => b & x
+    :bit_or => b | x
+    :xor => b ^ x
+    :shl => Int.wrap(wide * i128(u64(2).pow(x)))
+    :shr => Int.wrap(u64.wrap(b) / u64(2).pow(x))
+    :popcount => bits(x).count(is_set => is_set)
+    :ctz => bits(x).find(true) else 64
+    else => panic("not arithmetic")
+  }
+}
+
+fn bits(word: Int) -> List<Bool> { List.filled_by(64, bit => (word >> bit) & 1 == 1) }
