@@ -10,6 +10,8 @@
   `commit_to` every choice since a `mark`.
 - **What does a cycle measure?** The spec gives no timings. An instruction takes one cycle, and one
   more for each word that it moves to or from the trail or hands to the host.
+- **How large is the processor?** The spec gives no sizes, so there's no limit unless the host sets
+  one. A header can ask for 80 GB, and a program can open choices for as long as it runs.
 
 ## Rules that must always hold
 1. After a failure, my registers and memory are exactly as they were at the newest remaining choice.
@@ -19,5 +21,5 @@
    still undo everything.
 5. A word is trailed at most once between consecutive choice operations, however often I write it.
 6. The cycle count and the peak trail use are exact, and don't depend on when the host pauses.
-7. A bad program gets an error that says where. It never crashes the host, or passes for a search
-   with no solutions.
+7. A bad program gets an error that says where. It never passes for a search with no solutions,
+   and can't crash or hang a host that limits its memory and its cycles.

@@ -1,22 +1,23 @@
 // Each instruction by itself, and each way that a program can go wrong.
 
 import backtrack { Cause, Fault, Processor, assemble }
+import ./helpers { load, solutions }
 
 const lowest = Int.min_value()
 const highest = Int.max_value()
 
 // Runs some lines with two numbers in r1 and r2, and returns r3.
 fn r3_after(lines: Str, r1: Int, r2: Int) -> Int {
-  var processor = Processor(assemble("""
+  found = solutions("""
     .memory cells 4
     .scoreboard scores 2
     set r1, {r1}
     set r2, {r2}
     {lines}
     end: yield r0, [0]
-    """))
+    """)
 
-  (processor.next() else panic("no solution")).registers[3]
+  found[0].registers[3]
 }
 
 test r3_after {
@@ -91,7 +92,7 @@ test cause_of {
 }
 
 test "a fault changes nothing, and is reported again" {
-  var processor = Processor(assemble("set r1, 5\ndiv r1, r1, 0"))
+  var processor = load("set r1, 5\ndiv r1, r1, 0")
   for _ in 0..2 {
     expect processor.next() fails Fault { at: 1, cause: :division_by_zero }
   }
@@ -100,13 +101,13 @@ test "a fault changes nothing, and is reported again" {
 }
 
 test "running past the last instruction is a fault" {
-  expect Processor(assemble("")).list() fails Fault { at: 0, cause: :ran_off_end }
-  expect Processor(assemble("set r1, 1")).list() fails Fault { at: 1, cause: :ran_off_end }
+  expect solutions("") fails Fault { at: 0, cause: :ran_off_end }
+  expect solutions("set r1, 1") fails Fault { at: 1, cause: :ran_off_end }
 }
 
 test "the input is at the start of memory, and a yield hands over the words that it names" {
-  [solution] = Processor(assemble(".memory a 4\nset r1, 3\nyield r1, [1]"), [7, 8, 9]).list()
-    else panic("not one solution")
+  [solution] =
+    solutions(".memory a 4\nset r1, 3\nyield r1, [1]", [7, 8, 9]) else panic("not one solution")
 
   expect solution.words == [8, 9, 0] and solution.cycles == 5
 }
@@ -116,4 +117,24 @@ test "a program or an input that doesn't fit is refused" {
   expect Processor(bytes, [1, 2], max_words: 3).memory() == [1, 2]
   expect Processor(bytes, [1, 2, 3], max_words: 3) fails backtrack.DoesNotFit.input(3, 2)
   expect Processor(bytes, max_words: 2) fails backtrack.DoesNotFit.memory(3, 2)
+}
+
+test "a header that asks for gigabytes is refused before anything is allocated" {
+  expect load(".memory a 0xffffffff\n.scoreboard b 0xffffffff") fails backtrack.DoesNotFit.memory(
+    0x1_ffff_fffe,
+    10_000,
+  )
+}
+
+fn message_for(source: Str, input: [Int]) -> Text {
+  _ = solutions(source, input) catch error { return "{error}" }
+  ""
+}
+
+test message_for {
+  "set r1, 1\nload r1, [r1]", [] => "instruction 1: address 1 is outside memory"
+  "commit", []                   => "instruction 0: a commit would discard more choices than are open"
+  "commit_to 2", []              => "instruction 0: a commit would keep 2 choices, and fewer are open"
+  ".memory a 1", [1, 2]          => "the input has 2 words, and the program's memory has 1"
+  ".memory a 10001", []          => "the program asks for 10001 words, and max_words is 10000"
 }

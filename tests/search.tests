@@ -1,10 +1,10 @@
 // Choosing, failing and committing, on programs that are small enough to work out by hand.
 
-import backtrack { Processor, assemble }
+import ./helpers { load, solutions }
 
 // Returns r1 and r2 from each solution.
 fn pairs(source: Str) -> List<(Int, Int)> {
-  Processor(assemble(source)).map(solution => (solution.registers[1], solution.registers[2]))
+  solutions(source).map(solution => (solution.registers[1], solution.registers[2]))
 }
 
 test "alternatives are tried in program order, and the newest choice first" {
@@ -46,7 +46,7 @@ test "a failure restores every register and word, and leaves the scoreboard" {
 
   source.add("fail\nback: yield r0, [0]")
 
-  var processor = Processor(assemble(source))
+  var processor = load(source)
   solution = processor.next() else panic("no solution")
   for r in 1..16 {
     expect solution.registers[r] == 100 + r and processor.memory()[r] == 100 + r
@@ -57,7 +57,7 @@ test "a failure restores every register and word, and leaves the scoreboard" {
 }
 
 test "a word that's written in a loop is trailed once for each value of a pick" {
-  var processor = Processor(assemble("""
+  var processor = load("""
     .memory total 1
            pick r1, r0, 3
     again: load r3, [total]
@@ -67,12 +67,12 @@ test "a word that's written in a loop is trailed once for each value of a pick" 
            blt r2, 100, again
            set r2, 1
            yield r2, [total]
-    """))
+    """)
 
   // A value costs 1 to pick or resume, 500 for the loop, 1 to trail and 3 to yield. Each one after
   // the first costs 1 more, to restore the word.
   for (total, cycles) in [(0, 505), (100, 1011), (200, 1517)] {
-    solution = processor.next() else panic("too few solutions")
+    :solution(solution) = processor.run(1000) else panic("too few solutions")
     expect solution.words == [total] and solution.cycles == cycles and solution.peak_trail == 1
   }
 
@@ -123,8 +123,8 @@ test "commit_to discards every choice since its mark" {
 }
 
 test "what was written under a committed choice is kept, until an older choice undoes it" {
-  solutions = Processor(
-    assemble("""
+  found = solutions(
+    """
       .memory cells 2
              set r1, 2
              choose outer
@@ -137,24 +137,24 @@ test "what was written under a committed choice is kept, until an older choice u
              store r1, [1]
              yield r1, [0]
       outer: yield r1, [0]
-      """),
+      """,
     [7, 8],
-  ).list()
+  )
 
-  expect solutions.map(solution => solution.words) == [[5, 2], [7, 8]]
-  expect solutions.all(solution => solution.peak_trail == 3)
+  expect found.map(solution => solution.words) == [[5, 2], [7, 8]]
+  expect found.all(solution => solution.peak_trail == 3)
 }
 
 test "a program that never ends pauses when its cycles are spent" {
-  var processor = Processor(assemble("again: choose again\njump again"))
+  var processor = load("again: choose again\njump again")
   expect processor.run(0) is :paused and processor.run(-1) is :paused and processor.cycles == 0
   expect processor.run(100) is :paused and processor.cycles == 100 and processor.depth() == 50
   expect processor.run(1) is :paused and processor.cycles == 101 and processor.depth() == 51
 }
 
 test "pausing changes no solution and no count" (budget: u8) {
-  bytes = assemble(".memory a 3\npick r1, r0, 3\npick r2, r0, r1\nstore r1, [r2]\nyield r1, [0]")
-  var paused = Processor(bytes), unpaused = Processor(bytes)
+  source = ".memory a 3\npick r1, r0, 3\npick r2, r0, r1\nstore r1, [r2]\nyield r1, [0]"
+  var paused = load(source), unpaused = load(source)
   loop {
     match paused.run(Int(budget) + 1) {
       :solution(solution) => expect unpaused.next() == solution
