@@ -1,0 +1,51 @@
+import system { FakeLog, FakeStdout }
+
+// Owned text, so that a thorough run doesn't damage a search into one that never ends.
+fn solve(source: Text, input: [Int]) -> List<backtrack.Solution> {
+  Processor(assemble(source), input, max_words: 1000).list()
+}
+
+test "the queens have their known counts, and come in order" {
+  for n, count in [1, 0, 0, 2, 10, 4, 40, 92] {
+    boards = solve(queens, [n + 1]).map(solution => solution.words)
+    expect boards.size == count
+    for at in 1..count { expect boards[at - 1] < boards[at] }
+  }
+}
+
+const answer = "812753649943682175675491283154237896369845721287169534521974368438526917796318452"
+
+test "a sudoku has its one answer, or none if its clues clash" {
+  expect solve(sudoku, cells(puzzle)).map(solution => solution.words) == [cells(answer)]
+  expect solve(sudoku, [5, 5]).is_empty()
+}
+
+// Tries every way to fill the week.
+fn cheapest_roster(minds: [Int]) -> Int {
+  var cheapest = Int.max_value()
+  for number in 0..1 << 14 {
+    week = List.filled_by(7, night => (number >> (2 * night)) & 3)
+    if 6.any_below(night => week[night] == week[night + 1]) { continue }
+    if 4.any_below(person => week.count(worker => worker == person) > 2) { continue }
+    cheapest = min(cheapest, List.filled_by(7, night => minds[4 * night + week[night]]).sum())
+  }
+
+  cheapest
+}
+
+test "the last roster is the cheapest of all" {
+  for minds in [costs.flat_map(night => copy night[..]), List.filled(28, 1)] {
+    found = solve(roster, minds).map(solution => solution.registers[2])
+    expect found.last() == cheapest_roster(minds)
+    for at in 1..found.size { expect found[at] < found[at - 1] }
+  }
+}
+
+test "the demo prints its answers" {
+  var stdout = FakeStdout.new()
+  code = with Console = edit stdout, Log = FakeLog.new() { main() }
+  printed = stdout.out.utf8_lossy()
+  expect code == 0
+  expect printed.contains("There are 92 solutions") and printed.contains("8 1 2 7 5 3 6 4 9")
+  expect printed.contains("None costs less than 15")
+}
