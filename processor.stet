@@ -126,76 +126,86 @@ pub Processor is Iterator {
 // An instruction that faults changes nothing, so each later call fails in the same way.
 pub fn Processor.run(edit self, max_cycles: Int) -> Outcome fails Fault {
   deadline = @cycles.saturating_add(max_cycles)
-  loop {
-    if @state is :exhausted { return :exhausted }
+  while @state is not :exhausted {
     if @cycles >= deadline { return :paused }
     if @state is :failing {
       @backtrack()
-      continue
+    } else {
+      words = @run_forward(deadline - @cycles) catch cause { fail Fault { at: @pc, cause } }
+      if words is some((start, end)) { return :solution(@solution(start, end)) }
     }
+  }
 
-    at = @pc
-    instruction = @code.get(at) else fail Fault { at, cause: :ran_off_end }
-    Instruction { opcode, a, b, c, target, constant } = instruction
-    x = @registers[c] +% constant
-    var next = at + 1, cost = 1
-    match opcode {
-      :set => @registers[a] = x
-      :add => @registers[a] = @registers[b] +% x
-      :subtract => @registers[a] = @registers[b] -% x
-      :multiply => @registers[a] = @registers[b] *% x
-      :divide => @registers[a] = quotient(@registers[b], divisor(x, at))
-      :remainder => @registers[a] = remainder(@registers[b], divisor(x, at))
-      :bit_and => @registers[a] = @registers[b] & x
-      :bit_or => @registers[a] = @registers[b] | x
-      :bit_xor => @registers[a] = @registers[b] ^ x
-      :shift_left => @registers[a] = @registers[b] <<% shift(x, at)
-      :shift_right => @registers[a] = Int.wrap(u64.wrap(@registers[b]) >> shift(x, at))
-      :count_ones => @registers[a] = u64.wrap(x).count_ones()
-      :trailing_zeros => @registers[a] = u64.wrap(x).trailing_zeros()
-      :load => @registers[a] = @ordinary.words[@address(@registers[b] +% x, at)]
-      :store => cost += Int(@ordinary.write(@address(@registers[b] +% x, at), @registers[a]))
-      :load_score => @registers[a] = @scoreboard[@scoreboard_address(@registers[b] +% x, at)]
-      :store_score => @scoreboard[@scoreboard_address(@registers[b] +% x, at)] = @registers[a]
-      :jump => next = target
-      :if_equal => if @registers[a] == x { next = target }
-      :if_not_equal => if @registers[a] != x { next = target }
-      :if_less => if @registers[a] < x { next = target }
-      :if_at_most => if @registers[a] <= x { next = target }
-      :if_greater => if @registers[a] > x { next = target }
-      :if_at_least => if @registers[a] >= x { next = target }
-      :call => {
-        @registers[a] = next
-        next = target
-      }
-      :jump_back => {
-        next = @registers[a]
-        if not (0 <= next < @code.size) { fail Fault { at, cause: :bad_return(next) } }
-      }
-      :yield => return :solution(@yield(@registers[b] +% x, @registers[a], at))
-      :choose => @open_choice(target, :one)
-      :pick => {
-        first = @registers[b]
-        if first < x {
+  :exhausted
+}
+
+// Runs until the budget is spent or the program fails or yields. Returns the range that it yielded.
+//
+// This is the hot loop, so it keeps its position and its count in locals until it leaves. Returning
+// to a choice stays outside it, since every benchmark was slower with that inlined here.
+inline fn Processor.run_forward(edit self, budget: Int) -> (Size, Size)? fails Cause {
+  var pc: Size = @pc, left = budget, yielded: (Size, Size)? = none
+  {
+    while left > 0 {
+      Instruction { opcode, a, b, c, target, constant } = @code.get(pc) else fail Cause.ran_off_end
+      x = @registers[c] +% constant
+      var next: Size = pc + 1
+      match opcode {
+        :set => @registers[a] = x
+        :add => @registers[a] = @registers[b] +% x
+        :subtract => @registers[a] = @registers[b] -% x
+        :multiply => @registers[a] = @registers[b] *% x
+        :divide => @registers[a] = quotient(@registers[b], x)
+        :remainder => @registers[a] = remainder(@registers[b], x)
+        :bit_and => @registers[a] = @registers[b] & x
+        :bit_or => @registers[a] = @registers[b] | x
+        :bit_xor => @registers[a] = @registers[b] ^ x
+        :shift_left => @registers[a] = @registers[b] <<% shift(x)
+        :shift_right => @registers[a] = Int.wrap(u64.wrap(@registers[b]) >> shift(x))
+        :count_ones => @registers[a] = u64.wrap(x).count_ones()
+        :trailing_zeros => @registers[a] = u64.wrap(x).trailing_zeros()
+        :load => @registers[a] = @ordinary.words[@address(@registers[b] +% x)]
+        :store => left -= Int(@ordinary.write(@address(@registers[b] +% x), @registers[a]))
+        :load_score => @registers[a] = @scoreboard[@scoreboard_address(@registers[b] +% x)]
+        :store_score => @scoreboard[@scoreboard_address(@registers[b] +% x)] = @registers[a]
+        :jump => next = target
+        :if_equal => if @registers[a] == x { next = target }
+        :if_not_equal => if @registers[a] != x { next = target }
+        :if_less => if @registers[a] < x { next = target }
+        :if_at_most => if @registers[a] <= x { next = target }
+        :if_greater => if @registers[a] > x { next = target }
+        :if_at_least => if @registers[a] >= x { next = target }
+        :call => (@registers[a], next) = (next, target)
+        :jump_back => next = @return_target(@registers[a])
+        :yield => {
+          yielded = @yield_range(@registers[b] +% x, @registers[a])
+          break
+        }
+        :choose => @open_choice(target, :one)
+        :pick if @registers[b] < x => {
+          first = @registers[b]
           @open_choice(next, :values(a, first + 1, x))
           @registers[a] = first
-        } else {
-          @state = :failing
-          continue
         }
+        :pick | :backtrack => {
+          @state = :failing
+          break
+        }
+        :commit => left -= @commit_to(@choices.size - 1)
+        :mark => @registers[a] = @choices.size
+        :commit_to => left -= @commit_to(x)
       }
-      :backtrack => {
-        @state = :failing
-        continue
-      }
-      :commit => cost += @commit_to(@choices.size - 1, at)
-      :mark => @registers[a] = @choices.size
-      :commit_to => cost += @commit_to(x, at)
-    }
 
-    @pc = next
-    @cycles += cost
+      pc = next
+      left -= 1
+    }
+  } catch cause {
+    (@pc, @cycles) = (pc, @cycles + (budget - left))
+    fail cause
   }
+
+  (@pc, @cycles) = (pc, @cycles + (budget - left))
+  yielded
 }
 
 fn Processor.open_choice(edit self, resume_at: Size, alternatives: Alternatives) {
@@ -232,54 +242,54 @@ fn Processor.backtrack(edit self) {
 }
 
 // Keeps only the oldest `depth` choices. Returns how many trail entries it had to review.
-fn Processor.commit_to(edit self, depth: Int, at: Size) -> Size fails Fault {
-  if not (0 <= depth <= @choices.size) { fail Fault { at, cause: :bad_commit(depth) } }
+fn Processor.commit_to(edit self, depth: Int) -> Size fails Cause {
+  if not (0 <= depth <= @choices.size) { fail :bad_commit(depth) }
   @choices.truncate(depth)
   @ordinary.commit_to(Depth(depth))
 }
 
-fn Processor.yield(edit self, start: Int, count: Int, at: Size) -> Solution fails Fault {
-  if start < 0 or count < 0 or count > @ordinary.words.size - start {
-    fail Fault { at, cause: :bad_yield(start, count) }
-  }
-
+fn Processor.solution(edit self, start: Size, end: Size) -> Solution {
   @state = :failing
-  @cycles += 1 + count
+  @cycles += 1 + (end - start)
   Solution {
-    words: @ordinary.words[start..start + count],
+    words: @ordinary.words[start..end],
     registers: @registers,
     cycles: @cycles,
     peak_trail: @peak_trail(),
   }
 }
 
-fn Processor.address(self, address: Int, at: Size) -> Size fails Fault {
-  if 0 <= address < @ordinary.words.size { return address }
-  fail Fault { at, cause: :bad_address(address) }
+fn Processor.yield_range(self, start: Int, count: Int) -> (Size, Size) fails Cause {
+  if start < 0 or count < 0 or count > @ordinary.words.size - start {
+    fail :bad_yield(start, count)
+  }
+
+  (start, start + count)
 }
 
-fn Processor.scoreboard_address(self, address: Int, at: Size) -> Size fails Fault {
-  if 0 <= address < @scoreboard.size { return address }
-  fail Fault { at, cause: :bad_scoreboard_address(address) }
+fn Processor.address(self, address: Int) -> Size fails Cause {
+  if 0 <= address < @ordinary.words.size { address } else { fail :bad_address(address) }
 }
 
-fn divisor(x: Int, at: Size) -> Int fails Fault {
-  if x != 0 { x } else { fail Fault { at, cause: :division_by_zero } }
+fn Processor.scoreboard_address(self, address: Int) -> Size fails Cause {
+  if 0 <= address < @scoreboard.size { address } else { fail :bad_scoreboard_address(address) }
 }
 
-fn shift(x: Int, at: Size) -> Int fails Fault {
-  if 0 <= x < 64 { x } else { fail Fault { at, cause: :bad_shift(x) } }
+fn Processor.return_target(self, target: Int) -> Size fails Cause {
+  if 0 <= target < @code.size { target } else { fail :bad_return(target) }
+}
+
+fn shift(count: Int) -> Int fails Cause {
+  if 0 <= count < 64 { count } else { fail :bad_shift(count) }
 }
 
 // The lowest word divided by -1 wraps, as its negation does.
-fn quotient(a: Int, b: Int) -> Int {
-  require b != 0
-
+fn quotient(a: Int, b: Int) -> Int fails Cause {
+  if b == 0 { fail :division_by_zero }
   if b == -1 { 0 -% a } else { a / b }
 }
 
-fn remainder(a: Int, b: Int) -> Int {
-  require b != 0
-
+fn remainder(a: Int, b: Int) -> Int fails Cause {
+  if b == 0 { fail :division_by_zero }
   if b == -1 { 0 } else { a % b }
 }
