@@ -1,0 +1,72 @@
+// Runs searches that are too large for the unit tests.
+
+import backtrack { Processor, assemble }
+
+const queens: Str = embed "../demo/queens.asm"
+
+data WrongAnswer { search: Text }
+
+WrongAnswer is Shown {
+  fn text(self) -> Text { "{@search} gave a wrong answer" }
+}
+
+// Opens a million choices, overwrites a word under each, and then fails through them all.
+fn deep_choices() -> Bool {
+  var processor = Processor(assemble("""
+    .memory cell 1
+    deeper: store r1, [cell]
+            choose back
+            add r1, r1, 1
+            blt r1, 1000000, deeper
+            fail
+    back:   set r2, 1
+            yield r2, [cell]
+    """))
+
+  for level in reverse 0..1_000_000 {
+    solution = processor.next() else return false
+    if solution.words != [level] or solution.registers[1] != level { return false }
+  }
+
+  processor.next() is none and processor.peak_trail() == 999_999
+}
+
+// Overwrites ten million words three times, and restores them with one failure.
+fn long_trail() -> Bool {
+  input = List.filled_by(10_000_000, address => address + 1)
+  bytes = assemble("""
+    .memory cells 10000000
+          choose back
+    pass: set r1, 0
+    word: store r2, [r1]
+          add r1, r1, 1
+          blt r1, 10000000, word
+          add r2, r2, 1
+          blt r2, 3, pass
+          fail
+    back: yield r0, [0]
+    """)
+
+  var processor = Processor(bytes, input)
+  solution = processor.next() else return false
+  solution.peak_trail == input.size and processor.memory() == input
+}
+
+// Assembles and runs 300,000 instructions, as a generator of programs might write.
+fn long_program() -> Bool {
+  var source = ""
+  for n in 0..100_000 {
+    source.add("l{n}: choose l{n + 1}\nset r1, {n}\nyield r0, [0]\n")
+  }
+
+  source.add("l100000: fail")
+  Processor(assemble(source)).map(solution => solution.registers[1])
+    == List.filled_by(100_000, n => n)
+}
+
+fn main() {
+  if Processor(assemble(queens), [12]).count() != 14_200 { fail WrongAnswer { search: "queens" } }
+  if not deep_choices() { fail WrongAnswer { search: "deep_choices" } }
+  if not long_trail() { fail WrongAnswer { search: "long_trail" } }
+  if not long_program() { fail WrongAnswer { search: "long_program" } }
+}
