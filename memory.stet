@@ -34,9 +34,20 @@ pub fn Memory.trail_size(self) -> Size { @trail.size }
 
 pub fn Memory.open_choice(edit self) { @starts.push(@trail.size) }
 
+// Whether a word can be written without trailing it.
+spec fn Memory.is_saved(self, address: Int) -> Bool { @stamps[address] == @starts.size }
+
 // Returns true if the word's old value had to be trailed.
 pub inline fn Memory.write(edit self, address: Int, value: Int) -> Bool {
   require 0 <= address < @words.size
+
+  // A word is trailed only if it isn't saved for the newest choice, and from then on it is.
+  claim result == not (old self).is_saved(address)
+  claim @trail.size == old @trail.size + Int(result)
+  claim every word in 0..@words.size {
+    @is_saved(word) == (word == address or (old self).is_saved(word))
+      and @words[word] == if word == address { value } else { (old @words)[word] }
+  }
 
   stamp = @stamps[address]
   must_trail = stamp != @starts.size
@@ -82,6 +93,9 @@ pub inline fn Memory.restore_and_close(edit self) -> Size {
 // loop that chooses, writes and commits would grow the trail without end.
 pub fn Memory.commit_to(edit self, depth: Depth) -> Size {
   require depth <= @depth()
+
+  claim @words == old @words and @starts == (old @starts)[..depth]
+  claim @trail.size <= old @trail.size
 
   if depth == @starts.size { return 0 }
   start = @starts[depth]

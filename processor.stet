@@ -215,6 +215,17 @@ fn Processor.open_choice(edit self, resume_at: Size, alternatives: Alternatives)
 
 // Returns to the newest choice. If that's a pick with no values left, the state is still `failing`.
 fn Processor.backtrack(edit self) {
+  // The scoreboard is kept, and the registers are the choice's, but for the one that a pick sets.
+  claim @scoreboard == old @scoreboard
+  claim if (old @choices).last() is some(choice) {
+    @pc == choice.resume_at and every r in 0..register_count {
+      @registers[r] == match choice.alternatives {
+        :values(picked, value, end) if picked == r and value < end => value
+        else => choice.registers[r]
+      }
+    }
+  }
+
   @cycles += 1
   if @choices.is_empty() {
     @state = :exhausted
@@ -243,6 +254,11 @@ fn Processor.backtrack(edit self) {
 
 // Keeps only the oldest `depth` choices. Returns how many trail entries it had to review.
 fn Processor.commit_to(edit self, depth: Int) -> Size fails Cause {
+  claim fails == (depth < 0 or depth > old @choices.size)
+  claim if succeeds { @choices == (old @choices)[..depth] }
+  claim @registers == old @registers and @scoreboard == old @scoreboard
+  claim @ordinary.words == old @ordinary.words
+
   if not (0 <= depth <= @choices.size) { fail :bad_commit(depth) }
   @choices.truncate(depth)
   @ordinary.commit_to(Depth(depth))
