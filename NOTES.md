@@ -9,7 +9,7 @@
 - **How many alternatives does a commit discard?** `commit` discards the newest choice, and
   `commit_to` every choice since a `mark`.
 - **What does a cycle measure?** The spec gives no timings. An instruction takes one cycle, and one
-  more for each word that it moves to or from the trail or hands to the host.
+  more for each word that it trails, restores or yields, or trail entry that it commits.
 - **How large is the processor?** The spec gives no sizes, so there's no limit unless the host sets
   one. A header can ask for 80 GB, and a program can open choices for as long as it runs.
 
@@ -23,3 +23,13 @@
 6. The cycle count and the peak trail use are exact, and don't depend on when the host pauses.
 7. A bad program gets an error that says where. It never passes for a search with no solutions,
    and can't crash or hang a host that limits its memory and its cycles.
+
+## Other rules
+- An instruction that faults changes nothing and takes no cycles. Every later call reports it again.
+- `run` pauses only between instructions, so the last one can go over the budget by its extra cycles.
+  A budget of 0 or less does nothing.
+- When a search is over, what was written with no choice open is still in memory.
+- Loading refuses a program that writes r0 or has a target outside itself, even in code that never
+  runs. So a label that's jumped to needs an instruction after it.
+- A hexadecimal number gives a word's 64 bits, so `0xffffffffffffffff` is -1. Any other constant
+  that doesn't fit a word is refused.
