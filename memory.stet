@@ -5,6 +5,12 @@
 // with the newest choice that has its old value, so a write needs one comparison to know whether to
 // trail it. With no choice open, the depth and every stamp are 0, and nothing is trailed.
 
+part proofs/memory
+
+import ./plain_memory {
+  PlainMemory, Snapshot, committed, is_first_write, trail_size, with_write, with_writes,
+}
+
 // A number of open choices. A processor would need over 600 GB to outgrow it.
 pub type Depth = u32
 
@@ -17,11 +23,25 @@ pub type Memory {
   trail: List<Entry> = [],
   starts: List<Size> = [],  // Where each open choice's stretch of the trail begins.
   pub readonly peak_trail: Size = 0,
-} where stamps.size == words.size
+  snapshots: ProofOnly<List<Snapshot>> = proof_only([]),
+} where stamps.size == words.size, words.size <= u32.max_value(), starts.size <= Depth.max_value()
+  // Each open choice's stretch has the old value of each word that was written under it, just once.
+  claim @snapshots.size == @starts.size
+  claim is_trail(@trail, @starts, @snapshots)
+  claim lists_every_change(@snapshots, @words)
+  claim every address in 0..@stamps.size { @stamps[address] == stamp_of(@snapshots, address) }
+  claim @peak_trail >= @trail.size
+
+// The memory with a whole copy for each choice that this one stands for.
+pub spec fn Memory.plain(self) -> PlainMemory {
+  PlainMemory { words: @words, snapshots: @snapshots, peak_trail: @peak_trail }
+}
 
 // Makes a memory that holds the input and then zeros.
 pub fn Memory.new(size: u32, input: [Int]) -> Memory {
   require input.size <= size
+
+  claim result.plain() == PlainMemory { words: input + List.filled(size - input.size, 0) }
 
   var words = List.filled(size, 0)
   words[..input.size].copy_from(input)
@@ -32,7 +52,16 @@ pub fn Memory.depth(self) -> Size { @starts.size }
 
 pub fn Memory.trail_size(self) -> Size { @trail.size }
 
-pub fn Memory.open_choice(edit self) { @starts.push(@trail.size) }
+pub fn Memory.open_choice(edit self) {
+  claim @plain() == (old self).plain().open_choice()
+
+  if @starts.size == Depth.max_value() { panic("2^32 choices are open") }
+  spec starts = @starts
+  spec snapshots = @snapshots
+  @starts.push(@trail.size)
+  @snapshots = proof_only(@snapshots + [Snapshot { words: @words }])
+  prove @starts[..starts.size] == starts and @snapshots[..starts.size] == snapshots
+}
 
 // Whether a word can be written without trailing it.
 spec fn Memory.is_saved(self, address: Int) -> Bool { @stamps[address] == @starts.size }
@@ -40,6 +69,9 @@ spec fn Memory.is_saved(self, address: Int) -> Bool { @stamps[address] == @start
 // Returns true if the word's old value had to be trailed.
 pub inline fn Memory.write(edit self, address: Int, value: Int) -> Bool {
   require 0 <= address < @words.size
+
+  claim @plain() == (old self).plain().write(address, value)
+  claim result == is_first_write((old self).plain().snapshots, address)
 
   // A word is trailed only if it isn't saved for the newest choice, and from then on it is.
   claim result == not (old self).is_saved(address)
@@ -51,13 +83,28 @@ pub inline fn Memory.write(edit self, address: Int, value: Int) -> Bool {
 
   stamp = @stamps[address]
   must_trail = stamp != @starts.size
+  proof {
+    prove must_trail == is_first_write(@snapshots, address)
+    write_is_listed(@snapshots, @words, address, value)
+    prove every other in 0..@words.size {
+      stamp_of(with_write(@snapshots, address), other)
+        == if other == address { @starts.size } else { @stamps[other] }
+    } by {
+      write_stamps(@snapshots, address, other)
+    }
+  }
+
   if must_trail {
-    @trail.push(Entry { value: @words[address], address: u32(address), stamp })
+    entry = Entry { value: @words[address], address: u32(address), stamp }
+    proof write_extends_trail(@trail, @starts, @snapshots, entry)
+    @trail.push(entry)
     @stamps[address] = Depth(@starts.size)
     @peak_trail = max(@peak_trail, @trail.size)
   }
 
   @words[address] = value
+  @snapshots = proof_only(with_write(@snapshots, address))
+  proof trail_has_size(@trail, @starts, @snapshots)
   must_trail
 }
 
@@ -65,15 +112,30 @@ pub inline fn Memory.write(edit self, address: Int, value: Int) -> Bool {
 pub inline fn Memory.restore(edit self) -> Size {
   require @depth() > 0
 
+  claim @plain() == (old self).plain().restore().open_choice()
+  claim result == (old self).plain().words_to_restore()
+
+  spec newest = @snapshots[@starts.size - 1]
+  spec older = @snapshots[..@starts.size - 1]
   start = @starts[@starts.size - 1]
   stretch = @trail[start..]
-  for entry in stretch {
+  prove is_stretch(stretch, @snapshots)
+  for done, entry in stretch {
+    invariant every address in 0..@words.size {
+      newest.written[done..].has(address)
+        or (@words[address] == newest.words[address]
+          and @stamps[address] == stamp_of(older, address))
+    }
+
     @words[entry.address] = entry.value
     @stamps[entry.address] = entry.stamp
   }
 
   restored = stretch.size
   @trail.truncate(start)
+  @snapshots = proof_only(older + [Snapshot { words: newest.words }])
+  prove @words == newest.words
+  prove @snapshots[..@starts.size - 1] == older
   restored
 }
 
@@ -81,8 +143,12 @@ pub inline fn Memory.restore(edit self) -> Size {
 pub inline fn Memory.restore_and_close(edit self) -> Size {
   require @depth() > 0
 
+  claim @plain() == (old self).plain().restore()
+  claim result == (old self).plain().words_to_restore()
+
   restored = @restore()
   @starts.truncate(@starts.size - 1)
+  @snapshots = proof_only(@snapshots[..@starts.size])
   restored
 }
 
@@ -94,6 +160,8 @@ pub inline fn Memory.restore_and_close(edit self) -> Size {
 pub fn Memory.commit_to(edit self, depth: Depth) -> Size {
   require depth <= @depth()
 
+  claim @plain() == (old self).plain().commit_to(depth)
+  claim result == trail_size((old self).plain().snapshots[depth..])
   claim @words == old @words and @starts == (old @starts)[..depth]
   claim @trail.size <= old @trail.size
 
@@ -101,7 +169,29 @@ pub fn Memory.commit_to(edit self, depth: Depth) -> Size {
   start = @starts[depth]
   end = @trail.size
   var kept = start
+  spec trail = @trail
+  spec stamps = @stamps
+  proof {
+    newer_stretches(@trail, @starts, @snapshots, @words, depth)
+    commit_trail(@trail, @starts, @snapshots, @words, depth)
+    commit_lists_changes(@snapshots, @words, depth)
+    prove every address in 0..@words.size {
+      stamp_of(committed(@snapshots, depth), address)
+        == if has_entry(trail[start..], address) { depth } else { stamps[address] }
+    } by {
+      newer_stamps(@trail, @starts, @snapshots, depth, address)
+      commit_stamps(@snapshots, @words, depth, u32(address))
+    }
+  }
+
   for at in start..end {
+    invariant start <= kept <= at and @trail.size == end
+    invariant every later in at..end { @trail[later] == trail[later] }
+    invariant @trail[..kept] == trail[..start] + inherited(trail[start..at], depth)
+    invariant every address in 0..@stamps.size {
+      @stamps[address] == if has_entry(trail[start..at], address) { depth } else { stamps[address] }
+    }
+
     entry = @trail[at]
     @stamps[entry.address] = depth
     if entry.stamp < depth {
@@ -112,5 +202,6 @@ pub fn Memory.commit_to(edit self, depth: Depth) -> Size {
 
   @trail.truncate(kept)
   @starts.truncate(depth)
+  @snapshots = proof_only(committed(@snapshots, depth))
   end - start
 }

@@ -35,17 +35,17 @@ type Address = Int where 0 <= it < 3
 type Step = open | write(Address, Int) | restore | discard(u8)
 
 // A whole copy of memory, and the words that were written while this was the newest choice.
-type Snapshot { words: List<Int>, written: Set<Int> = Set() }
+type ModelChoice { words: List<Int>, written: Set<Int> = Set() }
 
 test "it agrees with a copy of memory for each choice" (steps: List<Step>) {
   var memory = Memory(3, [1, 2, 3]), words: List<Int> = [1, 2, 3]
-  var snapshots = List<Snapshot>(), peak = 0
+  var snapshots = List<ModelChoice>(), peak = 0
   for step in steps {
     newest = snapshots.size - 1
     match step {
       :open => {
         memory.open_choice()
-        snapshots.push(Snapshot { words })
+        snapshots.push(ModelChoice { words })
       }
       :write(address, value) => {
         is_first = newest >= 0 and not snapshots[newest].written.has(address)
