@@ -49,10 +49,17 @@ type Assembler {
 type Sum { registers: List<Register>, constant: Int }
 
 pub fn assemble(source: Str) -> Program fails AssemblyError {
+  claim if succeeds { result.code.size <= u32.max_value() }
+
   var assembler = Assembler {}
   for index, text in source.lines() {
     line = index + 1
     assembler.read_line(text, line) catch problem { fail AssemblyError { line, problem } }
+  }
+
+  // A program's header has 32 bits for the number of instructions.
+  if assembler.statements.get(u32.max_value()) is some(excess) {
+    fail AssemblyError { line: excess.line, problem: :out_of_range(excess.opcode.mnemonic) }
   }
 
   var code = List<Instruction>()

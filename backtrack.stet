@@ -4,6 +4,9 @@
 
 pub module
 
+// A bad program mustn't crash its host, so every index and sum in the package has to be proved.
+must only panic explicitly
+
 import ./assembler
 import ./isa
 import ./processor

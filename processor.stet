@@ -60,10 +60,13 @@ pub type Processor {
   pc: Size = 0,
   pub readonly registers: Registers = [0; register_count],
   ordinary: Memory,
-  choices: List<Choice> = [],  // Oldest first, and one for each that's open in `ordinary`.
+  choices: List<Choice> = [],  // Oldest first.
   pub readonly scoreboard: List<Int>,
   pub readonly cycles: Int = 0,
 }
+  // The processor and its memory have the same choices open.
+  claim @choices.size == @ordinary.depth()
+  claim @cycles >= 0
 
 // `failing` is between a failure or a solution and the return to a choice.
 type State = running | failing | exhausted
@@ -131,7 +134,7 @@ pub fn Processor.run(edit self, max_cycles: Int) -> Outcome fails Fault {
     if @state is :failing {
       @backtrack()
     } else {
-      words = @run_forward(deadline - @cycles) catch cause { fail Fault { at: @pc, cause } }
+      words = @run_forward(deadline) catch cause { fail Fault { at: @pc, cause } }
       if words is some((start, end)) { return :solution(@solution(start, end)) }
     }
   }
@@ -139,14 +142,21 @@ pub fn Processor.run(edit self, max_cycles: Int) -> Outcome fails Fault {
   :exhausted
 }
 
-// Runs until the budget is spent or the program fails or yields. Returns the range that it yielded.
+// Runs until the cycle count reaches `deadline`, or the program fails or yields. Returns the range
+// that it yielded.
 //
 // This is the hot loop, so it keeps its position and its count in locals until it leaves. Returning
 // to a choice stays outside it, since every benchmark was slower with that inlined here.
-inline fn Processor.run_forward(edit self, budget: Int) -> (Size, Size)? fails Cause {
-  var pc: Size = @pc, left = budget, yielded: (Size, Size)? = none
+inline fn Processor.run_forward(edit self, deadline: Int) -> (Size, Size)? fails Cause {
+  proved require @cycles < deadline
+
+  claim if succeeds and result is some((start, end)) { start <= end <= @ordinary.words.size }
+
+  var pc: Size = @pc, left = deadline - @cycles, yielded: (Size, Size)? = none
   {
     while left > 0 {
+      invariant -(1 << 57) <= left <= deadline
+
       Instruction { opcode, a, b, c, target, constant } = @code.get(pc) else fail Cause.ran_off_end
       x = @registers[c] +% constant
       var next: Size = pc + 1
@@ -200,11 +210,11 @@ inline fn Processor.run_forward(edit self, budget: Int) -> (Size, Size)? fails C
       left -= 1
     }
   } catch cause {
-    (@pc, @cycles) = (pc, @cycles + (budget - left))
+    (@pc, @cycles) = (pc, add_cycles(deadline, -left))
     fail cause
   }
 
-  (@pc, @cycles) = (pc, @cycles + (budget - left))
+  (@pc, @cycles) = (pc, add_cycles(deadline, -left))
   yielded
 }
 
@@ -226,7 +236,7 @@ fn Processor.backtrack(edit self) {
     }
   }
 
-  @cycles += 1
+  @cycles = add_cycles(@cycles, 1)
   if @choices.is_empty() {
     @state = :exhausted
     return
@@ -240,7 +250,7 @@ fn Processor.backtrack(edit self) {
     :values(register, value, end) if value < end => {
       choice.alternatives = :values(register, value + 1, end)
       @registers[register] = value
-      @cycles += @ordinary.restore()
+      @cycles = add_cycles(@cycles, @ordinary.restore())
       @state = :running
       return
     }
@@ -248,7 +258,7 @@ fn Processor.backtrack(edit self) {
     :one => @state = :running
   }
 
-  @cycles += @ordinary.restore_and_close()
+  @cycles = add_cycles(@cycles, @ordinary.restore_and_close())
   @choices.truncate(newest)
 }
 
@@ -265,8 +275,10 @@ fn Processor.commit_to(edit self, depth: Int) -> Size fails Cause {
 }
 
 fn Processor.solution(edit self, start: Size, end: Size) -> Solution {
+  require start <= end <= @ordinary.words.size
+
   @state = :failing
-  @cycles += 1 + (end - start)
+  @cycles = add_cycles(@cycles, 1 + (end - start))
   Solution {
     words: @ordinary.words[start..end],
     registers: @registers,
@@ -293,6 +305,11 @@ fn Processor.scoreboard_address(self, address: Int) -> Size fails Cause {
 
 fn Processor.return_target(self, target: Int) -> Size fails Cause {
   if 0 <= target < @code.size { target } else { fail :bad_return(target) }
+}
+
+// At a billion cycles a second, the count lasts for 292 years.
+fn add_cycles(cycles: Int, more: Int) -> Int {
+  cycles.checked_add(more) else panic("2^63 cycles have been run")
 }
 
 fn shift(count: Int) -> Int fails Cause {
