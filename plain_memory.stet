@@ -13,6 +13,8 @@ pub spec data PlainMemory {
 }
 
 pub spec fn trail_size(snapshots: [Snapshot]) -> Int {
+  claim result >= 0
+
   snapshots.sum(snapshot => snapshot.written.size)
 }
 

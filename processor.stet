@@ -3,6 +3,7 @@
 import system
 import ./isa { Instruction, Register, register_count }
 import ./memory { Depth, Memory }
+import ./plain_processor { PlainChoice, PlainProcessor }
 
 pub type Registers = [Int; register_count]
 
@@ -66,17 +67,36 @@ pub type Processor {
 }
   // The processor and its memory have the same choices open.
   claim @choices.size == @ordinary.depth()
-  claim @cycles >= 0
+  claim @cycles >= 0 and @code.size <= u32.max_value()
+
+// The processor without a trail that this one stands for.
+internal spec fn Processor.plain(self) -> PlainProcessor {
+  PlainProcessor {
+    code: @code,
+    state: @state,
+    pc: @pc,
+    registers: @registers,
+    memory: @ordinary.plain(),
+    choices: @choices.map(choice => PlainChoice {
+      registers: choice.registers,
+      resume_at: choice.resume_at,
+      alternatives: choice.alternatives,
+    }),
+    scoreboard: @scoreboard,
+    cycles: @cycles,
+  }
+}
 
 // `failing` is between a failure or a solution and the return to a choice.
-type State = running | failing | exhausted
+pub type State = running | failing | exhausted
 
 // Registers are few and written all the time, so a choice copies them instead of trailing them.
 type Choice { registers: Registers, resume_at: Size, alternatives: Alternatives }
 
 // A pick's choice stays open during its last value too. Otherwise a `commit` that was meant for it
 // would sometimes discard an older choice instead.
-type Alternatives = one | values(Register, Int, Int)  // The next value, and the end of the range.
+// The next value, and the end of the range.
+pub type Alternatives = one | values(Register, Int, Int)
 
 // Loads a program, with the input at the start of its memory. Everything else starts at 0.
 //
@@ -128,8 +148,29 @@ pub Processor is Iterator {
 //
 // An instruction that faults changes nothing, so each later call fails in the same way.
 pub fn Processor.run(edit self, max_cycles: Int) -> Outcome fails Fault {
+  // It does just what the plain processor does, and reports that to the host.
+  spec expected = (old self).plain().run(min(old @cycles + max_cycles, Int.max_value()))
+
+  claim @plain() == expected.after
+  claim match expected.ending {
+    :solution(words) => succeeds
+      and result is :solution(solution)
+      and solution.words == words
+      and solution.registers == expected.after.registers
+      and solution.cycles == expected.after.cycles
+      and solution.peak_trail == expected.after.memory.peak_trail
+    :paused => succeeds and result is :paused
+    :exhausted => succeeds and result is :exhausted
+    :fault(cause) => fails fault and fault.at == expected.after.pc and fault.cause == cause
+  }
+
+  claim terminates
+
   deadline = @cycles.saturating_add(max_cycles)
   while @state is not :exhausted {
+    invariant @plain().run(deadline) == expected
+    decreases (max(deadline - @cycles, 0), Int(@state is :running))
+
     if @cycles >= deadline { return :paused }
     if @state is :failing {
       @backtrack()
@@ -148,14 +189,30 @@ pub fn Processor.run(edit self, max_cycles: Int) -> Outcome fails Fault {
 // This is the hot loop, so it keeps its position and its count in locals until it leaves. Returning
 // to a choice stays outside it, since every benchmark was slower with that inlined here.
 inline fn Processor.run_forward(edit self, deadline: Int) -> (Size, Size)? fails Cause {
-  proved require @cycles < deadline
+  spec expected = (old self).plain().run(deadline)
 
-  claim if succeeds and result is some((start, end)) { start <= end <= @ordinary.words.size }
+  proved require @state is :running and @cycles < deadline
+
+  // It gets partway along the plain processor's run, and stops before a fault or a yield.
+  claim @plain().run(deadline) == expected
+  claim @cycles >= old @cycles
+  claim if fails cause { @cycles < deadline and @plain().fault() == cause }
+  claim if succeeds {
+    if result is some((start, end)) {
+      start <= end <= @ordinary.words.size
+        and @cycles < deadline
+        and @plain().yielded() == @ordinary.words[start..end]
+    } else {
+      @state is :failing or @cycles >= deadline
+    }
+  }
 
   var pc: Size = @pc, left = deadline - @cycles, yielded: (Size, Size)? = none
   {
     while left > 0 {
-      invariant -(1 << 57) <= left <= deadline
+      invariant -(1 << 57) <= left <= deadline - @cycles
+      invariant @state is :running and yielded is none
+      invariant PlainProcessor { ..@plain(), pc, cycles: deadline - left }.run(deadline) == expected
 
       Instruction { opcode, a, b, c, target, constant } = @code.get(pc) else fail Cause.ran_off_end
       x = @registers[c] +% constant
@@ -219,12 +276,18 @@ inline fn Processor.run_forward(edit self, deadline: Int) -> (Size, Size)? fails
 }
 
 fn Processor.open_choice(edit self, resume_at: Size, alternatives: Alternatives) {
+  claim @plain() == (old self).plain().open_choice(resume_at, alternatives)
+
   @choices.push(Choice { registers: @registers, resume_at, alternatives })
   @ordinary.open_choice()
 }
 
 // Returns to the newest choice. If that's a pick with no values left, the state is still `failing`.
 fn Processor.backtrack(edit self) {
+  proved require @state is :failing
+
+  claim @plain() == (old self).plain().backtrack()
+
   // The scoreboard is kept, and the registers are the choice's, but for the one that a pick sets.
   claim @scoreboard == old @scoreboard
   claim if (old @choices).last() is some(choice) {
@@ -264,6 +327,12 @@ fn Processor.backtrack(edit self) {
 
 // Keeps only the oldest `depth` choices. Returns how many trail entries it had to review.
 fn Processor.commit_to(edit self, depth: Int) -> Size fails Cause {
+  claim if succeeds {
+    PlainProcessor { ..@plain(), cycles: @cycles + result } == (old self).plain().commit_to(depth)
+  } else {
+    @plain() == (old self).plain()
+  }
+
   claim fails == (depth < 0 or depth > old @choices.size)
   claim if succeeds { @choices == (old @choices)[..depth] }
   claim @registers == old @registers and @scoreboard == old @scoreboard
