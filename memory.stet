@@ -50,18 +50,25 @@ pub fn Memory.new(size: u32, input: [Int]) -> Memory {
 
 pub fn Memory.depth(self) -> Size { @starts.size }
 
-pub fn Memory.trail_size(self) -> Size { @trail.size }
+pub fn Memory.trail_size(self) -> Size {
+  claim result == trail_size(@plain().snapshots)
+
+  proof trail_has_size(@trail, @starts, @snapshots)
+  @trail.size
+}
 
 pub fn Memory.open_choice(edit self) {
   claim @plain() == (old self).plain().open_choice()
 
-  if @starts.size == Depth.max_value() { panic("2^32 choices are open") }
+  if @starts.size == Depth.max_value() { too_many_choices() }
   spec starts = @starts
   spec snapshots = @snapshots
   @starts.push(@trail.size)
   @snapshots = proof_only(@snapshots + [Snapshot { words: @words }])
   prove @starts[..starts.size] == starts and @snapshots[..starts.size] == snapshots
 }
+
+fn too_many_choices() -> never { panic("2^32 choices would be open") }
 
 // Whether a word can be written without trailing it.
 spec fn Memory.is_saved(self, address: Int) -> Bool { @stamps[address] == @starts.size }

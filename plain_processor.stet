@@ -37,6 +37,10 @@ pub spec data Run { after: PlainProcessor, ending: Ending }
 pub spec fn PlainProcessor.run(self, deadline: Int) -> Run {
   decreases (max(deadline - @cycles, 0), Int(@state is :running))
 
+  claim if result.ending is :paused {
+    result.after.cycles >= deadline and result.after.state is not :exhausted
+  }
+
   if @state is :exhausted { return Run { after: self, ending: :exhausted } }
   if @cycles >= deadline { return Run { after: self, ending: :paused } }
   if @fault() is some(cause) { return Run { after: self, ending: :fault(cause) } }

@@ -3,7 +3,8 @@
 import system
 import ./isa { Instruction, Register, register_count }
 import ./memory { Depth, Memory }
-import ./plain_processor { PlainChoice, PlainProcessor }
+import ./plain_memory { PlainMemory }
+import ./plain_processor { PlainChoice, PlainProcessor, Run }
 
 pub type Registers = [Int; register_count]
 
@@ -107,6 +108,21 @@ pub fn Processor.new(
   input: [Int] = [],
   max_words: Size = system.default_decode_limit,
 ) -> Processor fails isa.Malformed | DoesNotFit {
+  // It accepts just the programs that are well formed and fit, and starts them with no choice open.
+  claim succeeds
+    == (isa.decode(bytes) returns decoded
+      and input.size <= decoded.memory_size
+      and decoded.memory_size + decoded.scoreboard_size <= max_words)
+  claim if succeeds and isa.decode(bytes) returns decoded {
+    result.plain() == PlainProcessor {
+      code: decoded.code,
+      memory: PlainMemory { words: input + List.filled(decoded.memory_size - input.size, 0) },
+      scoreboard: List.filled(decoded.scoreboard_size, 0),
+    }
+  }
+
+  claim never panics
+
   program = isa.decode(bytes)
   words = Int(program.memory_size) + program.scoreboard_size
   if words > max_words { fail DoesNotFit.memory(words, max_words) }
@@ -119,21 +135,63 @@ pub fn Processor.new(
   }
 }
 
-pub fn Processor.memory(self) -> [Int] { @ordinary.words }
+pub fn Processor.memory(self) -> [Int] {
+  claim result == @plain().memory.words
+
+  @ordinary.words
+}
 
 // How many choices are open.
-pub fn Processor.depth(self) -> Size { @choices.size }
+pub fn Processor.depth(self) -> Size {
+  claim result == @plain().choices.size
+
+  @choices.size
+}
 
 // How many entries the trail holds now.
-pub fn Processor.trail_size(self) -> Size { @ordinary.trail_size() }
+pub fn Processor.trail_size(self) -> Size {
+  claim result == plain_memory.trail_size(@plain().memory.snapshots)
+
+  @ordinary.trail_size()
+}
 
 // The most entries that the trail has held at once.
-pub fn Processor.peak_trail(self) -> Size { @ordinary.peak_trail }
+pub fn Processor.peak_trail(self) -> Size {
+  claim result == @plain().memory.peak_trail
+
+  @ordinary.peak_trail
+}
+
+spec fn is_solution_of(run: Run, solution: Solution) -> Bool {
+  run.ending == :solution(solution.words)
+    and solution.registers == run.after.registers
+    and solution.cycles == run.after.cycles
+    and solution.peak_trail == run.after.memory.peak_trail
+}
+
+spec fn is_fault_of(run: Run, fault: Fault) -> Bool {
+  run.ending == :fault(fault.cause) and fault.at == run.after.pc
+}
 
 pub Processor is Iterator {
   // Runs to the next solution, however long that takes, or returns none if there are no more.
   fn next(edit self) -> Solution? fails Fault {
+    // It does just what the plain processor does, and reports that to the host.
+    spec expected = (old self).plain().run(Int.max_value())
+
+    claim @plain() == expected.after
+    claim if fails fault { is_fault_of(expected, fault) }
+    claim if succeeds {
+      if result is some(solution) {
+        is_solution_of(expected, solution)
+      } else {
+        expected.ending is :exhausted
+      }
+    }
+
     loop {
+      invariant @plain().run(Int.max_value()) == expected
+
       match take @run(Int.max_value()) {
         :solution(solution) => return solution
         :exhausted => return none
@@ -152,18 +210,17 @@ pub fn Processor.run(edit self, max_cycles: Int) -> Outcome fails Fault {
   spec expected = (old self).plain().run(min(old @cycles + max_cycles, Int.max_value()))
 
   claim @plain() == expected.after
-  claim match expected.ending {
-    :solution(words) => succeeds
-      and result is :solution(solution)
-      and solution.words == words
-      and solution.registers == expected.after.registers
-      and solution.cycles == expected.after.cycles
-      and solution.peak_trail == expected.after.memory.peak_trail
-    :paused => succeeds and result is :paused
-    :exhausted => succeeds and result is :exhausted
-    :fault(cause) => fails fault and fault.at == expected.after.pc and fault.cause == cause
+  claim if fails fault { is_fault_of(expected, fault) }
+  claim if succeeds {
+    match result {
+      :solution(solution) => is_solution_of(expected, solution)
+      :paused => expected.ending is :paused
+      :exhausted => expected.ending is :exhausted
+    }
   }
 
+  // No program can hang it, or make it panic before it has opened 2^32 choices or run 2^63 cycles.
+  claim never panics except [memory.too_many_choices, add_cycles]
   claim terminates
 
   deadline = @cycles.saturating_add(max_cycles)
