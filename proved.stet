@@ -1,0 +1,197 @@
+// The rules in NOTES.md, as a search program's author relies on them, over any number of steps.
+//
+// They're proved of the plain processor, which the real one is proved to match. So a mistake that
+// was made in both would still have to get past these.
+
+import ./isa { Opcode }
+import ./plain_processor { PlainChoice, PlainProcessor }
+
+// Whether the next step carries out an instruction with this opcode.
+pub spec fn is_at(now: PlainProcessor, opcode: Opcode) -> Bool {
+  now.state is :running and now.fault() is none and now.code[now.pc].opcode == opcode
+}
+
+pub spec fn after(now: PlainProcessor, steps: Int) -> PlainProcessor {
+  decreases max(steps, 0)
+
+  if steps <= 0 { now } else { after(now.step(), steps - 1) }
+}
+
+pub spec fn steps_in_run(now: PlainProcessor, deadline: Int) -> Int {
+  decreases (max(deadline - now.cycles, 0), Int(now.state is :running))
+
+  // A run is nothing but steps, so the rules below cover all that a host's calls do.
+  claim result >= 0 and now.run(deadline).after == after(now, result)
+
+  if now.state is :exhausted or now.cycles >= deadline or now.fault() is not none { return 0 }
+  if now.yielded() is not none { 1 } else { 1 + steps_in_run(now.step(), deadline) }
+}
+
+// Whether the program takes these steps without resuming or discarding its choice number `depth`,
+// and has then failed with that as its newest. It may do anything else on the way.
+pub spec fn fails_back_to(now: PlainProcessor, depth: Int, steps: Int) -> Bool {
+  decreases max(steps, 0)
+
+  if now.state is :failing and now.choices.size == depth { return steps == 0 }
+  steps > 0 and now.choices.size >= depth and fails_back_to(now.step(), depth, steps - 1)
+}
+
+// No instruction, failure or commit alters a choice that stays open.
+proof fn step_keeps_choices(now: PlainProcessor, depth: Int) {
+  require 0 < depth <= min(now.choices.size, now.step().choices.size)
+  require now.state is not :failing or now.choices.size > depth
+
+  claim now.step().choices[..depth] == now.choices[..depth]
+  claim now.step().memory.snapshots[depth - 1].words == now.memory.snapshots[depth - 1].words
+}
+
+proof fn steps_keep_choices(now: PlainProcessor, depth: Int, steps: Int) {
+  require 0 < depth <= now.choices.size, fails_back_to(now, depth, steps)
+  decreases max(steps, 0)
+
+  spec failed = after(now, steps)
+
+  claim failed.state is :failing and failed.choices == now.choices[..depth]
+  claim failed.memory.snapshots[depth - 1].words == now.memory.snapshots[depth - 1].words
+
+  if steps > 0 {
+    step_keeps_choices(now, depth)
+    steps_keep_choices(now.step(), depth, steps - 1)
+  }
+}
+
+// The code after a `choose` runs first. When that fails, the alternative runs with exactly the
+// registers and memory that the `choose` had. The choice is then gone, so it isn't tried again.
+pub proof fn choose_tries_both_in_order(start: PlainProcessor, steps: Int) {
+  require is_at(start, :choose)
+
+  spec first = start.step()
+  spec second = after(first, steps).step()
+
+  claim first.state is :running and first.pc == start.pc + 1
+  claim first.registers == start.registers and first.memory.words == start.memory.words
+  claim first.choices.size == start.choices.size + 1
+  claim if fails_back_to(first, first.choices.size, steps) {
+    second.state is :running
+      and second.pc == start.code[start.pc].target
+      and second.registers == start.registers
+      and second.memory.words == start.memory.words
+      and second.choices == start.choices
+  }
+
+  if fails_back_to(first, first.choices.size, steps) {
+    steps_keep_choices(first, first.choices.size, steps)
+  }
+}
+
+// Whether the `pick` at `start` has just handed out this value, with all else as it was then, and
+// its choice is ready to hand out the next.
+pub spec fn is_trying(start: PlainProcessor, now: PlainProcessor, value: Int) -> Bool {
+  require is_at(start, :pick)
+
+  pick = start.code[start.pc]
+  now.state is :running
+    and now.pc == start.pc + 1
+    and now.registers == start.registers.with_item_at(pick.a, value)
+    and now.memory.words == start.memory.words
+    and now.choices.size == start.choices.size + 1
+    and now.choices[..start.choices.size] == start.choices
+    and now.memory.snapshots[start.choices.size].words == start.memory.words
+    and now.choices[start.choices.size]
+      is PlainChoice { registers, resume_at, alternatives: :values(register, next, end) }
+    and (registers, resume_at) == (start.registers, now.pc)
+    and (register, next, end) == (pick.a, value + 1, start.operands(pick).x)
+}
+
+// A `pick` starts with the lowest number in its range, or fails if there's none.
+pub proof fn pick_starts_with_lowest(start: PlainProcessor) {
+  require is_at(start, :pick)
+
+  spec range = start.operands(start.code[start.pc])
+
+  claim if range.b < range.x {
+    is_trying(start, start.step(), range.b)
+  } else {
+    start.step() == PlainProcessor { ..start, state: :failing }
+  }
+}
+
+// When one number fails, the next is tried, with the other registers and memory exactly as they
+// were. After the last, the choice is gone, and the failure passes to the one before it.
+pub proof fn pick_counts_upward(
+  start: PlainProcessor,
+  now: PlainProcessor,
+  value: Int,
+  steps: Int,
+) {
+  require is_at(start, :pick), is_trying(start, now, value)
+  require fails_back_to(now, now.choices.size, steps)
+
+  spec next = after(now, steps).step()
+
+  claim if value + 1 < start.operands(start.code[start.pc]).x {
+    is_trying(start, next, value + 1)
+  } else {
+    next.state is :failing
+      and next.choices == start.choices
+      and next.registers == start.registers
+      and next.memory.words == start.memory.words
+  }
+
+  steps_keep_choices(now, now.choices.size, steps)
+}
+
+// Only a failure or a commit removes a choice, and a failure removes at most one.
+pub proof fn no_choice_is_lost(now: PlainProcessor) {
+  require not is_at(now, :commit), not is_at(now, :commit_to)
+
+  claim now.step().choices.size >= now.choices.size - Int(now.state is :failing)
+}
+
+// A commit discards just the choices that it names, and changes no value.
+pub proof fn commit_only_discards(now: PlainProcessor) {
+  require is_at(now, :commit) or is_at(now, :commit_to)
+
+  spec kept = if is_at(now, :commit) {
+    now.choices.size - 1
+  } else {
+    now.operands(now.code[now.pc]).x
+  }
+
+  claim now.step().choices == now.choices[..kept]
+  claim now.step().registers == now.registers and now.step().memory.words == now.memory.words
+}
+
+// Nothing but `store_score` changes the scoreboard, so what it writes is never undone.
+pub proof fn scoreboard_is_kept(now: PlainProcessor) {
+  claim is_at(now, :store_score) or now.step().scoreboard == now.scoreboard
+}
+
+// A search only ends by a failure with no choice open, and only `fail`, `pick` and `yield` start a
+// failure. A fault changes nothing, so it can't pass for a search with no solutions.
+pub proof fn search_never_ends_early(now: PlainProcessor) {
+  claim if now.state is not :exhausted and now.step().state is :exhausted {
+    now.state is :failing and now.choices.is_empty()
+  }
+
+  claim if now.state is :running and now.step().state is :failing {
+    is_at(now, :backtrack) or is_at(now, :pick) or is_at(now, :yield)
+  }
+
+  claim if now.fault() is not none { now.step() == now }
+}
+
+// A run with an earlier deadline either ends in the same way or pauses on the way there. So pausing
+// changes no solution, no fault and no count.
+pub proof fn pausing_changes_nothing(now: PlainProcessor, pause_at: Int, deadline: Int) {
+  require pause_at <= deadline
+  decreases (max(pause_at - now.cycles, 0), Int(now.state is :running))
+
+  spec first = now.run(pause_at)
+
+  claim now.run(deadline) == if first.ending is :paused { first.after.run(deadline) } else { first }
+
+  if now.state is not :exhausted and now.cycles < pause_at and now.fault() is none {
+    pausing_changes_nothing(now.step(), pause_at, deadline)
+  }
+}
