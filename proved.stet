@@ -4,6 +4,7 @@
 // was made in both would still have to get past these.
 
 import ./isa { Opcode }
+import ./plain_memory { Snapshot, committed, is_first_write, trail_size, with_write, with_writes }
 import ./plain_processor { PlainChoice, PlainProcessor }
 
 // Whether the next step carries out an instruction with this opcode.
@@ -193,5 +194,78 @@ pub proof fn pausing_changes_nothing(now: PlainProcessor, pause_at: Int, deadlin
 
   if now.state is not :exhausted and now.cycles < pause_at and now.fault() is none {
     pausing_changes_nothing(now.step(), pause_at, deadline)
+  }
+}
+
+pub spec fn stored_address(now: PlainProcessor) -> Int? {
+  if is_at(now, :store) { now.operands(now.code[now.pc]).address } else { none }
+}
+
+// The trail grows by one entry when a word is first stored under the newest choice, and by nothing
+// else. Until the next choice operation, a word that has been stored isn't trailed again.
+pub proof fn word_is_trailed_once(now: PlainProcessor, address: Int) {
+  spec before = now.memory.snapshots
+  spec later = now.step().memory.snapshots
+  spec stored = stored_address(now)
+
+  claim if stored is some(word) {
+    trail_size(later) == trail_size(before) + Int(is_first_write(before, word))
+  } else {
+    trail_size(later) <= trail_size(before)
+  }
+
+  claim if now.state is :running and now.step().choices.size == now.choices.size {
+    is_first_write(later, address) == (is_first_write(before, address) and stored != address)
+  }
+
+  commit_never_grows_trail(before, now.step().choices.size)
+  if stored is some(word) { write_grows_trail(before, word) }
+}
+
+proof fn write_grows_trail(snapshots: [Snapshot], address: Int) {
+  claim trail_size(with_write(snapshots, address))
+    == trail_size(snapshots) + Int(is_first_write(snapshots, address))
+}
+
+proof fn writes_grow_trail(snapshots: [Snapshot], addresses: [Int]) {
+  decreases addresses.size
+
+  claim trail_size(with_writes(snapshots, addresses)) <= trail_size(snapshots) + addresses.size
+
+  if addresses.last() is some(address) {
+    earlier = addresses[..addresses.size - 1]
+    writes_grow_trail(snapshots, earlier)
+    write_grows_trail(with_writes(snapshots, earlier), address)
+  }
+}
+
+proof fn commit_never_grows_trail(snapshots: [Snapshot], depth: Int) {
+  require depth >= 0
+  decreases snapshots.size
+
+  claim trail_size(committed(snapshots, depth)) <= trail_size(snapshots)
+
+  if snapshots.size > depth {
+    older = snapshots[..snapshots.size - 1]
+    commit_never_grows_trail(older, depth)
+    writes_grow_trail(committed(older, depth), snapshots[snapshots.size - 1].written)
+  }
+}
+
+// How many choices and trail entries a processor holds.
+pub spec fn held(now: PlainProcessor) -> Int { now.choices.size + trail_size(now.memory.snapshots) }
+
+// A cycle adds at most one choice or one trail entry, so a limit on cycles is a limit on those too.
+pub proof fn cycles_limit_growth(now: PlainProcessor, steps: Int) {
+  decreases max(steps, 0)
+
+  claim held(after(now, steps)) - held(now) <= after(now, steps).cycles - now.cycles
+
+  if steps > 0 {
+    prove held(now.step()) - held(now) <= now.step().cycles - now.cycles by {
+      word_is_trailed_once(now, 0)
+    }
+
+    cycles_limit_growth(now.step(), steps - 1)
   }
 }
