@@ -24,5 +24,9 @@ pub type Cause = processor.Cause
 
 // Turns assembly text into the bytes that a Processor loads.
 pub fn assemble(source: Str) -> List<u8> fails AssemblyError {
+  // No text can crash it or hang it.
+  claim never panics
+  claim terminates
+
   isa.encode(assembler.assemble(source))
 }

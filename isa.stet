@@ -114,7 +114,48 @@ pub fn encode(program: Program) -> List<u8> {
   bytes
 }
 
+// The bytes of the instruction at this position.
+spec fn instruction_bytes(bytes: [u8], at: Int) -> [u8] {
+  require at >= 0, 32 + 16 * at <= bytes.size
+
+  bytes[16 + 16 * at..32 + 16 * at]
+}
+
+spec fn spells(bytes: [u8], instruction: Instruction) -> Bool {
+  bytes.size == 16
+    and Int(instruction.opcode) == bytes[0]
+    and (instruction.a, instruction.b, instruction.c) == (bytes[1], bytes[2], bytes[3])
+    and instruction.target == bytes.load_le32(4)
+    and instruction.constant == Int.wrap(bytes.load_le64(8))
+}
+
+// Whether some bytes are an instruction that a program with `count` of them may have.
+spec fn is_instruction(bytes: [u8], count: Int) -> Bool {
+  bytes.size == 16
+    and Opcode.all.get(bytes[0]) is some(opcode)
+    and bytes[1] < 16
+    and bytes[2] < 16
+    and bytes[3] < 16
+    and (bytes[1] != 0 or not opcode.operands.has(:destination))
+    and bytes.load_le32(4) < count
+}
+
+spec fn is_program(bytes: [u8]) -> Bool {
+  if bytes.size < 16 or not bytes.starts_with("BTP1") { return false }
+  count = Int(bytes.load_le32(12))
+  bytes.size == 16 + 16 * count
+    and every at in 0..count { is_instruction(instruction_bytes(bytes, at), count) }
+}
+
 pub fn decode(bytes: [u8]) -> Program fails Malformed {
+  // It accepts every well-formed program and nothing else, and reads each field from its place.
+  claim succeeds == is_program(bytes)
+  claim if succeeds {
+    result.memory_size == bytes.load_le32(4)
+      and result.scoreboard_size == bytes.load_le32(8)
+      and every at, instruction in result.code { spells(instruction_bytes(bytes, at), instruction) }
+  }
+
   claim if succeeds {
     bytes.size == header_size + instruction_size * result.code.size
       and every instruction in result.code {
@@ -128,6 +169,12 @@ pub fn decode(bytes: [u8]) -> Program fails Malformed {
 
   var code = List<Instruction>()
   for at in 0..count {
+    invariant code.size == at
+    invariant every done in 0..at {
+      is_instruction(instruction_bytes(bytes, done), count)
+        and spells(instruction_bytes(bytes, done), code[done])
+    }
+
     start = header_size + instruction_size * at
     instruction = decode_instruction(bytes[start..start + instruction_size], at)
     if instruction.writes_r0() { fail :writes_r0(at) }

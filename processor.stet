@@ -122,6 +122,7 @@ pub fn Processor.new(
   }
 
   claim never panics
+  claim terminates
 
   program = isa.decode(bytes)
   words = Int(program.memory_size) + program.scoreboard_size
