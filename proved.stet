@@ -269,3 +269,19 @@ pub proof fn cycles_limit_growth(now: PlainProcessor, steps: Int) {
     cycles_limit_growth(now.step(), steps - 1)
   }
 }
+
+// Whether r0 is 0, now and in each choice, and no instruction or open pick would set it.
+pub spec fn has_zero_r0(now: PlainProcessor) -> Bool {
+  now.registers[0] == 0
+    and (every choice in now.choices {
+      choice.registers[0] == 0 and choice.alternatives is not :values(0, _, _)
+    })
+    and every instruction in now.code { not instruction.writes_r0() }
+}
+
+// Loading refuses each instruction that could change r0.
+pub proof fn r0_stays_zero(now: PlainProcessor) {
+  require has_zero_r0(now)
+
+  claim has_zero_r0(now.step())
+}
