@@ -19,6 +19,44 @@ test "a program with labels, directives and comments" {
   ]
 }
 
+test "memory and the scoreboard are each laid out from 0, in the order of their directives" {
+  program = assemble("""
+    .scoreboard best 2
+    .memory board 3
+    .scoreboard tries 5
+    .memory flags 7
+    set r1, best
+    set r1, board
+    set r1, tries
+    set r1, flags
+    """)
+
+  expect program.code.map(instruction => instruction.constant) == [0, 0, 2, 3]
+  expect program.memory_size == 10 and program.scoreboard_size == 7
+}
+
+test "any instruction's operands end up in their fields" (drawn: Instruction) {
+  Instruction { b, c, constant, .. } = drawn
+  a = max(drawn.a, 1)
+  for opcode in Opcode.all {
+    var expected = Instruction { opcode }, texts = List<Text>()
+    for operand in opcode.operands {
+      (text, filled): (Text, Instruction) = match operand {
+        :destination | :source => ("r{a}", Instruction { ..expected, a })
+        :left => ("r{b}", Instruction { ..expected, b })
+        :value => ("{constant} + r{c}", Instruction { ..expected, c, constant })
+        :address => ("[{constant} + r{c} + r{b}]", Instruction { ..expected, b, c, constant })
+        :target => ("here", Instruction { ..expected, target: 1 })
+      }
+
+      texts.push(text)
+      expected = filled
+    }
+
+    expect assemble("fail\nhere: {opcode.mnemonic} {texts.join(", ")}").code[1] == expected
+  }
+}
+
 fn constant_in(text: Str) -> Int { assemble("set r1, {text}").code[0].constant }
 
 test constant_in {
@@ -38,6 +76,9 @@ test problem_in {
   ""                                  => none
   "nop"                               => :unknown_mnemonic("nop")
   "add r1, r2"                        => :operand_count(3)
+  "top_1 : jump top_1"                => none
+  "set r1, 1, 2"                      => :operand_count(2)
+  "commit 1"                          => :operand_count(0)
   "jump"                              => :operand_count(1)
   "add r1, 2, r2"                     => :bad_operand("2")
   "set r16, 1"                        => :bad_operand("r16")
@@ -46,9 +87,11 @@ test problem_in {
   "set r1, 1 - r2"                    => :bad_operand("1 - r2")
   "set r1, 2 * r2"                    => :bad_operand("2 * r2")
   "set r1, r2 + r3"                   => :bad_operand("r2 + r3")
+  "load r1, [5"                       => :bad_operand("[5")
   "load r1, 5"                        => :bad_operand("5")
   "load r1, [r1+r2+r3]"               => :bad_operand("r1+r2+r3")
   ".const n r1"                       => :bad_operand("r1")
+  "a-b:"                              => :bad_name("a-b")
   "r1:"                               => :bad_name("r1")
   ".const 2n 1"                       => :bad_name("2n")
   "a:\n.const a 1"                    => :duplicate_name("a")
@@ -61,6 +104,13 @@ test problem_in {
   ".const n 0\njump n"                => :not_a_target("n")
   "jump end\nend:"                    => :not_a_target("end")
   "set r0, 1"                         => :writes_r0
+}
+
+test "a product or a sum that overflows even 128 bits is refused" {
+  square = "{Int.max_value()} * {Int.max_value()}"
+  for text in ["{square} * 4", "{square} + {square} + {square}"] {
+    expect problem_in("set r1, {text}") == :out_of_range(text)
+  }
 }
 
 test "an error gives its line" {

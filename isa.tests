@@ -46,3 +46,33 @@ test "each bad field is refused" {
   expect decode(sample_with(17, 0)) fails :writes_r0(0)
   expect decode(sample_with(20, 1)) fails :bad_target(0)
 }
+
+fn refusal_of(bytes: [u8]) -> Text? {
+  _ = decode(bytes) catch error { return "{error}" }
+  none
+}
+
+test "a refusal says which instruction is bad" {
+  good = Instruction { opcode: :set, a: 1 }
+  program = Program { memory_size: 0, scoreboard_size: 0, code: [good, good, good] }
+  cases: List<(Int, u8, Text)> = [
+    (0, 255, "instruction 1 has an unknown opcode"),
+    (1, 16, "instruction 1 names a register above r15"),
+    (2, 16, "instruction 1 names a register above r15"),
+    (3, 16, "instruction 1 names a register above r15"),
+    (1, 0, "instruction 1 writes r0, which is always 0"),
+    (4, 3, "instruction 1 has a target outside the program"),
+  ]
+
+  for (offset, byte, expected) in cases {
+    var bytes = encode(program)
+    bytes[32 + offset] = byte
+    expect refusal_of(bytes) == expected
+  }
+}
+
+test "a far target keeps all four of its bytes" {
+  jump = Instruction { opcode: :jump, target: 0x0403_0201 }
+  bytes = encode(Program { memory_size: 0, scoreboard_size: 0, code: [jump] })
+  expect bytes[20..24] == [1, 2, 3, 4]
+}
