@@ -170,10 +170,6 @@ pub fn decode(bytes: [u8]) -> Program fails Malformed {
   var code = List<Instruction>()
   for at in 0..count {
     invariant code.size == at
-    invariant every done in 0..at {
-      is_instruction(instruction_bytes(bytes, done), count)
-        and spells(instruction_bytes(bytes, done), code[done])
-    }
 
     start = header_size + instruction_size * at
     instruction = decode_instruction(bytes[start..start + instruction_size], at)

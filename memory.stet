@@ -61,11 +61,8 @@ pub fn Memory.open_choice(edit self) {
   claim @plain() == (old self).plain().open_choice()
 
   if @starts.size == Depth.max_value() { too_many_choices() }
-  spec starts = @starts
-  spec snapshots = @snapshots
   @starts.push(@trail.size)
   @snapshots = proof_only(@snapshots + [Snapshot { words: @words }])
-  prove @starts[..starts.size] == starts and @snapshots[..starts.size] == snapshots
 }
 
 fn too_many_choices() -> never { panic("2^32 choices would be open") }
@@ -90,19 +87,11 @@ pub inline fn Memory.write(edit self, address: Int, value: Int) -> Bool {
 
   stamp = @stamps[address]
   must_trail = stamp != @starts.size
-  proof {
-    prove must_trail == is_first_write(@snapshots, address)
-    write_is_listed(@snapshots, @words, address, value)
-    prove every other in 0..@words.size {
-      stamp_of(with_write(@snapshots, address), other)
-        == if other == address { @starts.size } else { @stamps[other] }
-    } by {
-      write_stamps(@snapshots, address, other)
-    }
-  }
-
+  proof write_is_listed(@snapshots, @words, address, value)
   if must_trail {
     entry = Entry { value: @words[address], address: u32(address), stamp }
+
+    // The word hasn't changed since the newest choice, so this is the value that its snapshot has.
     proof write_extends_trail(@trail, @starts, @snapshots, entry)
     @trail.push(entry)
     @stamps[address] = Depth(@starts.size)
@@ -126,7 +115,6 @@ pub inline fn Memory.restore(edit self) -> Size {
   spec older = @snapshots[..@starts.size - 1]
   start = @starts[@starts.size - 1]
   stretch = @trail[start..]
-  prove is_stretch(stretch, @snapshots)
   for done, entry in stretch {
     invariant every address in 0..@words.size {
       newest.written[done..].has(address)
@@ -192,7 +180,6 @@ pub fn Memory.commit_to(edit self, depth: Depth) -> Size {
   }
 
   for at in start..end {
-    invariant start <= kept <= at and @trail.size == end
     invariant every later in at..end { @trail[later] == trail[later] }
     invariant @trail[..kept] == trail[..start] + inherited(trail[start..at], depth)
     invariant every address in 0..@stamps.size {

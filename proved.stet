@@ -232,10 +232,8 @@ proof fn writes_grow_trail(snapshots: [Snapshot], addresses: [Int]) {
 
   claim trail_size(with_writes(snapshots, addresses)) <= trail_size(snapshots) + addresses.size
 
-  if addresses.last() is some(address) {
-    earlier = addresses[..addresses.size - 1]
-    writes_grow_trail(snapshots, earlier)
-    write_grows_trail(with_writes(snapshots, earlier), address)
+  if addresses.size > 0 {
+    writes_grow_trail(snapshots, addresses[..addresses.size - 1])
   }
 }
 

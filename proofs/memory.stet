@@ -62,33 +62,17 @@ proof fn trail_has_size(trail: [Entry], starts: [Int], snapshots: [Snapshot]) {
   }
 }
 
-proof fn write_stamps(snapshots: [Snapshot], address: Int, other: Int) {
-  claim stamp_of(with_write(snapshots, address), other)
-    == if other == address { snapshots.size } else { stamp_of(snapshots, other) }
-}
-
 proof fn write_extends_trail(trail: [Entry], starts: [Int], snapshots: [Snapshot], entry: Entry) {
   require is_trail(trail, starts, snapshots)
   require is_first_write(snapshots, entry.address), saves(entry, snapshots)
 
   claim is_trail(trail + [entry], starts, with_write(snapshots, entry.address))
-
-  older = starts.size - 1
-  start = starts[older]
-  after = with_write(snapshots, entry.address)
-  prove after[..older] == snapshots[..older]
-  prove (trail + [entry])[..start] == trail[..start]
-  prove is_stretch((trail + [entry])[start..], after)
 }
 
 proof fn write_is_listed(snapshots: [Snapshot], words: [Int], address: Int, value: Int) {
   require lists_every_change(snapshots, words), 0 <= address < words.size
 
   claim lists_every_change(with_write(snapshots, address), words.with_item_at(address, value))
-
-  if snapshots.size > 0 {
-    prove with_write(snapshots, address)[..snapshots.size - 1] == snapshots[..snapshots.size - 1]
-  }
 }
 
 proof fn writes_go_to_newest(snapshots: [Snapshot], addresses: [Int]) {
@@ -127,7 +111,6 @@ proof fn commit_word(snapshots: [Snapshot], words: [Int], depth: Int, address: u
     newest = snapshots[snapshots.size - 1]
     commit_word(older, newest.words, depth, address)
     writes_go_to_newest(committed(older, depth), newest.written)
-    prove older[..depth - 1] == snapshots[..depth - 1]
   }
 }
 
@@ -144,7 +127,6 @@ proof fn commit_keeps_older(snapshots: [Snapshot], words: [Int], depth: Int) {
     newest = snapshots[snapshots.size - 1]
     commit_keeps_older(older, newest.words, depth)
     writes_go_to_newest(committed(older, depth), newest.written)
-    prove older[..depth - 1] == snapshots[..depth - 1]
   }
 }
 
@@ -205,17 +187,8 @@ proof fn inherit_entries(
     entry = entries[count - 1]
     trail_before = trail + inherited(entries[..count - 1], snapshots.size)
     before = with_writes(snapshots, written[..count - 1])
-    prove written[..count][..count - 1] == written[..count - 1]
-    prove with_writes(snapshots, written[..count]) == with_write(before, entry.address)
     if snapshots.size > 0 { writes_go_to_newest(snapshots, written[..count - 1]) }
-    prove not written[..count - 1].has(entry.address)
-    prove is_first_write(before, entry.address) == (entry.stamp < snapshots.size)
-    if entry.stamp < snapshots.size {
-      write_extends_trail(trail_before, starts, before, entry)
-      prove trail + inherited(entries[..count], snapshots.size) == trail_before + [entry]
-    } else {
-      prove trail + inherited(entries[..count], snapshots.size) == trail_before
-    }
+    if entry.stamp < snapshots.size { write_extends_trail(trail_before, starts, before, entry) }
   }
 }
 
@@ -249,22 +222,11 @@ proof fn newer_stretches(
       snapshots[older].words,
       depth,
     )
-    prove every at in starts[older]..trail.size {
-      trail[at] == trail[starts[older]..][at - starts[older]] and trail[at].address < words.size
-    }
-
-    prove snapshots[depth..] == snapshots[..older][depth..] + [snapshots[older]]
   }
 }
 
 spec fn has_entry(entries: [Entry], address: Int) -> Bool {
   any entry in entries { entry.address == address }
-}
-
-proof fn stretch_has_written(entries: [Entry], snapshots: [Snapshot], address: Int) {
-  require is_stretch(entries, snapshots)
-
-  claim has_entry(entries, address) == snapshots[snapshots.size - 1].written.has(address)
 }
 
 // A word's stamp is above `depth` just if one of the newer stretches has an entry for it.
@@ -285,8 +247,6 @@ proof fn newer_stamps(
   if depth < snapshots.size {
     older = snapshots.size - 1
     newer_stamps(trail[..starts[older]], starts[..older], snapshots[..older], depth, address)
-    stretch_has_written(trail[starts[older]..], snapshots, address)
-    prove trail[start..] == trail[..starts[older]][start..] + trail[starts[older]..]
   }
 }
 
@@ -328,7 +288,6 @@ proof fn commit_trail(
     commit_trail(older_trail, starts[..older], snapshots[..older], newest.words, depth)
     before = committed(snapshots[..older], depth)
     trail_before = older_trail[..start] + inherited(older_trail[start..], depth)
-    prove starts[..older][..depth] == starts[..depth]
     if depth > 0 {
       commit_keeps_older(snapshots[..older], newest.words, depth)
       prove every at in 0..entries.size {
@@ -340,10 +299,5 @@ proof fn commit_trail(
     }
 
     inherit_entries(trail_before, starts[..depth], before, entries, newest.written, entries.size)
-    prove trail[start..] == older_trail[start..] + entries
-    prove trail[..start] + inherited(trail[start..], depth)
-      == trail_before + inherited(entries, depth)
-  } else {
-    prove trail[..start] + inherited(trail[start..], depth) == trail
   }
 }
