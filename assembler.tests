@@ -103,6 +103,8 @@ test problem_in {
   ".memory a 0xffffffff\n.memory b 1" => :out_of_range("1")
   ".const n 0\njump n"                => :not_a_target("n")
   "jump end\nend:"                    => :not_a_target("end")
+  "mark r0"                           => :writes_r0
+  "pick r0, r1, 2"                    => :writes_r0
   "set r0, 1"                         => :writes_r0
 }
 

@@ -59,6 +59,7 @@ pub fn Memory.trail_size(self) -> Size {
 
 pub fn Memory.open_choice(edit self) {
   claim @plain() == (old self).plain().open_choice()
+  claim before too_many_choices() { old @starts.size + 1 == 1 << 32 }
 
   if @starts.size == Depth.max_value() { too_many_choices() }
   @starts.push(@trail.size)

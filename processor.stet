@@ -95,8 +95,8 @@ pub type State = running | failing | exhausted
 type Choice { registers: Registers, resume_at: Size, alternatives: Alternatives }
 
 // A pick's choice stays open during its last value too. Otherwise a `commit` that was meant for it
-// would sometimes discard an older choice instead.
-// The next value, and the end of the range.
+// would sometimes discard an older choice instead. It holds the pick's register, its next value,
+// and the end of its range.
 pub type Alternatives = one | values(Register, Int, Int)
 
 // Loads a program, with the input at the start of its memory. Everything else starts at 0.
@@ -190,6 +190,8 @@ pub Processor is Iterator {
       }
     }
 
+    claim never panics except [memory.too_many_choices, add_cycles]
+
     loop {
       invariant @plain().run(Int.max_value()) == expected
 
@@ -220,7 +222,7 @@ pub fn Processor.run(edit self, max_cycles: Int) -> Outcome fails Fault {
     }
   }
 
-  // No program can hang it, or make it panic before it has opened 2^32 choices or run 2^63 cycles.
+  // No program can hang it, and it only panics if the count of choices or of cycles overflows.
   claim never panics except [memory.too_many_choices, add_cycles]
   claim terminates
 

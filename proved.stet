@@ -6,6 +6,7 @@
 import ./isa { Opcode }
 import ./plain_memory { Snapshot, committed, is_first_write, trail_size, with_write, with_writes }
 import ./plain_processor { PlainChoice, PlainProcessor }
+import ./processor { Processor }
 
 // Whether the next step carries out an instruction with this opcode.
 pub spec fn is_at(now: PlainProcessor, opcode: Opcode) -> Bool {
@@ -275,6 +276,10 @@ pub spec fn has_zero_r0(now: PlainProcessor) -> Bool {
       choice.registers[0] == 0 and choice.alternatives is not :values(0, _, _)
     })
     and every instruction in now.code { not instruction.writes_r0() }
+}
+
+pub proof fn r0_starts_at_zero(bytes: [u8], input: [Int], max_words: Size) {
+  claim if Processor(bytes, input, max_words) returns loaded { has_zero_r0(loaded.plain()) }
 }
 
 // Loading refuses each instruction that could change r0.
