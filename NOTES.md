@@ -11,7 +11,8 @@
 - **What does a cycle measure?** The spec gives no timings. An instruction takes one cycle, and one
   more for each word that it trails, restores or yields, or trail entry that it commits.
 - **How large is the processor?** The spec gives no sizes, so there's no limit unless the host sets
-  one. A header can ask for 80 GB, and a program can open choices for as long as it runs.
+  one. A header can ask for 80 GB, and a program can open choices for as long as it runs. If
+  the host lets it reach 2^32 open choices or 2^63 cycles, the call panics.
 
 ## Rules that must always hold
 1. After a failure, my registers and memory are exactly as they were at the newest remaining choice.
@@ -33,3 +34,4 @@
   runs. So a label that's jumped to needs an instruction after it.
 - A hexadecimal number gives a word's 64 bits, so `0xffffffffffffffff` is -1. Any other constant
   that doesn't fit a word is refused.
+- A program has at most 2^32 - 1 instructions. The assembler refuses the next as out of range.

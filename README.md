@@ -99,19 +99,39 @@ On one core of a shared 2.1 GHz Xeon, bench/main.stet runs 170 to 580 million cy
 finds all 14,200 ways to place 12 queens in about 0.3 s.
 
 ## What's proved, and what's tested
-Proved, each about one step:
-- A store marks its word as saved for the newest choice, and adds one trail entry only if it wasn't
-  marked yet. It changes no other word or mark. So repeated stores trail a word at most once.
-- A failure leaves the scoreboard alone, and takes its registers and its place in the program from
-  the newest choice, apart from the register that a pick sets.
-- A commit that keeps `n` choices keeps exactly the oldest `n`, and changes no register, memory word
-  or scoreboard word. It faults exactly when `n` is negative or more than are open.
+**Proved: the processor does just what a plain one does.** plain_processor.stet and
+plain_memory.stet define a processor that has no trail, and copies all of memory at each choice. For
+every program and input, `run` and `next` give its solutions, faults and counts, and leave its
+registers, memory, scoreboard and choices. The claims are in processor.stet.
 
-Only tested: **that a failure restores memory exactly,** that a choice records the right registers,
-the order of alternatives, the cycle and trail counts, what each instruction computes, the program
-format and the assembler. Random programs are run side by side with a plain processor that has no
-trail and copies all of memory at each choice. test/large.stet tries a million open choices, ten
-million trailed words and 300,000 instructions.
+**Proved of the plain processor** in proved.stet, and so true of the real one:
+- A failure puts the registers and memory back exactly as they were at the newest remaining choice,
+  apart from the register that a pick sets. That holds whatever ran in between, including newer
+  choices and their commits.
+- The code after a `choose` runs first, and its alternative once, when that fails. A `pick` hands
+  out its numbers from the lowest up, each once. Only a failure or a commit removes a choice.
+- A commit discards just the choices that it names, and changes no value.
+- Only `store_score` changes the scoreboard, and r0 is always 0.
+- A word is trailed at most once between choice operations, and a cycle adds at most one choice or
+  one trail entry.
+- Pausing changes no solution, fault or count.
+- A search is only over after a failure with no choice open. A fault changes nothing.
 
-The processor keeps run-time checks on its own trail and counters, which only a bug in it, or 2^32
-open choices, should trip.
+**Proved of bad input.** Loading accepts just the bytes that are well formed and fit, and reads each
+field from its place. Loading and `assemble` never panic, and they and `run` always end. The
+processor and its memory always have the same number of choices open, and `run` and `next` never
+panic, except at the two checks below.
+
+**Checked at run time.** `run` and `next` can panic in two places, which `stet add` reports: if 2^32
+choices would be open, which takes over 700 GB, and if the cycle count would reach 2^63.
+
+**Where the proofs stop.**
+- They don't cover running out of memory, or how long a call takes. `stet add` reports two loops
+  that may not end. The one in `run` is proved to end, and `next` runs as long as the program does.
+- What an instruction computes and costs, and when it faults, is what plain_processor.stet says.
+  That this is what the sections above say is only tested.
+
+**Only tested:** the bytes and errors that `assemble` gives, which byte stands for which opcode, the
+reason that loading gives for a refusal, and some of the messages. Random programs are also run side
+by side with a separate model in tests/, which reads the bytes itself. test/large.stet tries a
+million open choices, ten million trailed words and 300,000 instructions.
