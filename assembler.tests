@@ -67,6 +67,12 @@ test constant_in {
 
 test "any word can be written in decimal" (word: Int) { expect constant_in("{word}") == word }
 
+test "a negative constant can be added to a register" {
+  expect assemble("set r1, r2 + -3").code
+    == [Instruction { opcode: :set, a: 1, c: 2, constant: -3 }]
+  expect assemble("load r1, [r2 + -1]").code == assemble("load r1, [r2 - 1]").code
+}
+
 fn problem_in(source: Str) -> Problem? {
   _ = assemble(source) catch error { return error.problem }
   none
