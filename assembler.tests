@@ -73,6 +73,45 @@ test "a negative constant can be added to a register" {
   expect assemble("load r1, [r2 + -1]").code == assemble("load r1, [r2 - 1]").code
 }
 
+// The factors are small enough that no sum of these can overflow.
+type DrawnFactor { value: i8, is_named: Bool }
+type DrawnTerm { is_subtracted: Bool, first: DrawnFactor, second: DrawnFactor? }
+
+fn DrawnFactor.written(self) -> Text {
+  if not @is_named { return "{@value}" }
+  if @value < 0 { "-n{-Int(@value)}" } else { "n{@value}" }
+}
+
+test "a sum has its arithmetic value, whatever its signs, order and spacing" (
+  terms: List<DrawnTerm>,
+  register_at: u8,
+) {
+  var parts = List<Text>(), expected = 0
+  for term in terms {
+    var part = term.first.written(), product = Int(term.first.value)
+    if term.second is some(factor) {
+      part.add(" * {factor.written()}")
+      product *= factor.value
+    }
+
+    parts.push(if term.is_subtracted { "- {part}" } else { "+ {part}" })
+    expected += if term.is_subtracted { -product } else { product }
+  }
+
+  parts.insert(register_at % (parts.size + 1), "+ r2")
+
+  // The first term has no operator, so one that's subtracted is taken from 0.
+  joined = parts.join(" ")
+  spaced = if joined.starts_with("+") { joined.trim_prefix("+ ") } else { "0 {joined}" }
+  names = List.filled_by(129, n => ".const n{n} {n}\n").join("")
+  for sum in [spaced, spaced.replace(" ", "")] {
+    expect assemble("{names}set r1, {sum}\nload r1, [{sum}]").code == [
+      Instruction { opcode: :set, a: 1, c: 2, constant: expected },
+      Instruction { opcode: :load, a: 1, c: 2, constant: expected },
+    ]
+  }
+}
+
 fn problem_in(source: Str) -> Problem? {
   _ = assemble(source) catch error { return error.problem }
   none
