@@ -90,9 +90,10 @@ be far cheaper than many commits. Resuming after a solution, and passing a pick 
 each cost what a `fail` does.
 
 **Assembly** has one instruction on a line, with an optional `label:` before it and `; comment`
-after it. A constant joins names and decimal or `0x` numbers with `+`, `-` and `*`. `.const name n`
-names one, and `.memory name n` or `.scoreboard name n` reserves the next `n` words and names their
-first address. A directive can only use names from above it.
+after it. A constant joins names and decimal or `0x` numbers with `+`, `-` and `*`, and each may have
+a minus sign, as in `n * -2`. `.const name n` names one, and `.memory name n` or `.scoreboard name n`
+reserves the next `n` words and names their first address. A directive can only use names from above
+it.
 
 ## Speed
 On one core of a shared 2.1 GHz Xeon, bench/main.stet runs 170 to 580 million cycles a second, and

@@ -45,6 +45,9 @@ type Assembler {
   scoreboard_size: u32 = 0,
 }
 
+// One of the things that a sum adds or subtracts: a register, or a product.
+type Term { text: Str, is_subtracted: Bool }
+
 // What an operand adds up.
 type Sum { registers: List<Register>, constant: Int }
 
@@ -153,27 +156,45 @@ fn Assembler.target(self, name: Str) -> u32 fails Problem {
 fn Assembler.sum(self, text: Str, max_registers: Size) -> Sum fails Problem {
   // The total is wider than a word so that the lowest word can be written as a negated number.
   var registers = List<Register>(), total = i128(0)
-  for index, added in text.split('+').list() {
-    for position, term in added.split('-').list() {
-      is_subtracted = position > 0
-      if index == 0 and position == 0 and text.trim().starts_with("-") { continue }
-      if register_named(term.trim()) is some(register) {
-        if is_subtracted or registers.size == max_registers { fail :bad_operand(text) }
-        registers.push(register)
-        continue
-      }
-
-      var product = i128(if is_subtracted { -1 } else { 1 })
-      for factor in term.split('*') {
-        number = @factor(factor.trim()) else fail :bad_operand(text)
-        product = product.checked_mul(number) else fail :out_of_range(text)
-      }
-
-      total = total.checked_add(product) else fail :out_of_range(text)
+  for term in terms(text) {
+    if register_named(term.text) is some(register) {
+      if term.is_subtracted or registers.size == max_registers { fail :bad_operand(text) }
+      registers.push(register)
+      continue
     }
+
+    var product = i128(if term.is_subtracted { -1 } else { 1 })
+    for factor in term.text.split('*') {
+      number = @signed_factor(factor.trim()) else fail :bad_operand(text)
+      product = product.checked_mul(number) else fail :out_of_range(text)
+    }
+
+    total = total.checked_add(product) else fail :out_of_range(text)
   }
 
   Sum { registers, constant: Int.of(total) else fail :out_of_range(text) }
+}
+
+// Splits a sum at its operators. A - that doesn't follow an operand is a sign, as in "r1 + -2".
+fn terms(sum: Str) -> List<Term> {
+  var found = List<Term>(), start: Size = 0, is_subtracted = false, follows_operand = false
+  for at, byte in sum.bytes {
+    if follows_operand and byte is '+' | '-' {
+      found.push(Term { text: sum[start..at].trim(), is_subtracted })
+      (start, is_subtracted) = (at + 1, byte == '-')
+    }
+
+    if not byte.is_space() { follows_operand = byte is not '+' | '-' | '*' }
+  }
+
+  found.push(Term { text: sum[start..].trim(), is_subtracted })
+  found
+}
+
+fn Assembler.signed_factor(self, text: Str) -> i128? fails Problem {
+  negated = text.strip_prefix("-") else return @factor(text)
+  number = try @factor(negated.trim())
+  -number
 }
 
 // Returns none if the text is neither a name nor a number.

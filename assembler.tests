@@ -61,6 +61,7 @@ fn constant_in(text: Str) -> Int { assemble("set r1, {text}").code[0].constant }
 
 test constant_in {
   "-1 - 2 * 3 + 0x10"    => 9
+  "- 2 * -3 - -0x10"     => 22
   "0xffffffffffffffff"   => -1
   "-9223372036854775808" => Int.min_value()
 }
@@ -129,6 +130,11 @@ test problem_in {
   "set r16, 1"                        => :bad_operand("r16")
   "set r1,"                           => :bad_operand("")
   "set r1, 1 +"                       => :bad_operand("1 +")
+  "set r1, -"                         => :bad_operand("-")
+  "set r1, --1"                       => :bad_operand("--1")
+  "set r1, 1 + + 2"                   => :bad_operand("1 + + 2")
+  "set r1, 1 + -r2"                   => :bad_operand("1 + -r2")
+  "set r1, -r2"                       => :bad_operand("-r2")
   "set r1, 1 - r2"                    => :bad_operand("1 - r2")
   "set r1, 2 * r2"                    => :bad_operand("2 * r2")
   "set r1, r2 + r3"                   => :bad_operand("r2 + r3")
