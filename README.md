@@ -131,6 +131,8 @@ choices would be open, which takes over 700 GB, and if the cycle count would rea
   that may not end. The one in `run` is proved to end, and `next` runs as long as the program does.
 - What an instruction computes and costs, and when it faults, is what plain_processor.stet says.
   That this is what the sections above say is only tested.
+- "Well formed" goes by isa.stet's table of which instructions write a register. That an instruction
+  which only reads r0 is accepted is only tested.
 
 **Only tested:** the bytes and errors that `assemble` gives, which byte stands for which opcode, the
 reason that loading gives for a refusal, and some of the messages. Random programs are also run side

@@ -60,6 +60,18 @@ test taken {
   "bge" => [false, true, true]
 }
 
+// Loading and its claim both ask the table of operands which instructions write a register, so the
+// proof wouldn't notice if one were refused for only reading r0.
+test "each instruction that only reads its first register may read r0" {
+  var lines: List<Text> = ["store r0, [0]", "store_score r0, [0]", "return r0", "yield r0, [0]"]
+  for branch in ["beq", "bne", "blt", "ble", "bgt", "bge"] { lines.push("{branch} r0, 1, top") }
+  for line in lines {
+    var processor = load(".memory a 1\n.scoreboard b 1\ntop: {line}")
+    _ = processor.run(1)
+    expect processor.cycles == 1
+  }
+}
+
 fn cause_of(line: Str, r1: Int) -> Cause? {
   _ = r3_after(line, r1, 0) catch Fault(fault) {
     expect fault.at == 2
