@@ -135,6 +135,6 @@ choices would be open, which takes over 700 GB, and if the cycle count would rea
   which only reads r0 is accepted is only tested.
 
 **Only tested:** the bytes and errors that `assemble` gives, which byte stands for which opcode, the
-reason that loading gives for a refusal, and some of the messages. Random programs are also run side
+reason that loading gives for a refusal, and the messages. Random programs are also run side
 by side with a separate model in tests/, which reads the bytes itself. test/large.stet tries a
 million open choices, ten million trailed words and 300,000 instructions.

@@ -52,6 +52,11 @@ fn refusal_of(bytes: [u8]) -> Text? {
   none
 }
 
+test "a refusal says when the header or the size is bad" {
+  expect refusal_of(sample[..15]) == "the bytes don't begin with a program's header"
+  expect refusal_of(sample[..31]) == "the program isn't the size that its header gives"
+}
+
 test "a refusal says which instruction is bad" {
   good = Instruction { opcode: :set, a: 1 }
   program = Program { memory_size: 0, scoreboard_size: 0, code: [good, good, good] }

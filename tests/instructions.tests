@@ -147,6 +147,20 @@ test message_for {
   "set r1, 1\nload r1, [r1]", [] => "instruction 1: address 1 is outside memory"
   "commit", []                   => "instruction 0: a commit would discard more choices than are open"
   "commit_to 2", []              => "instruction 0: a commit would keep 2 choices, and fewer are open"
+  "load_score r1, [2]", []       => "instruction 0: address 2 is outside the scoreboard"
+  "rem r1, r1, 0", []            => "instruction 0: division by zero"
+  "shl r1, r1, 64", []           => "instruction 0: a shift by 64 isn't from 0 to 63"
+  "set r1, 9\nreturn r1", []     => "instruction 1: a return to 9 is outside the program"
+  "set r1, 2\nyield r1, [5]", [] => "instruction 1: memory doesn't have 2 words at address 5"
+  "set r1, 1", []                => "instruction 1: the program ran past its last instruction"
+  "nop", []                      => "line 1: 'nop' isn't an instruction or a directive"
+  "jump", []                     => "line 1: this takes 1 operand"
+  "set 1, 1", []                 => "line 1: '1' isn't the kind of operand that goes here"
+  "r1: fail", []                 => "line 1: 'r1' can't be used as a name"
+  "a: fail\na: fail", []         => "line 2: 'a' is already defined"
+  ".memory a -1", []             => "line 1: '-1' is out of range"
+  "jump end\nend:", []           => "line 1: 'end' isn't the label of an instruction"
+  "mark r0", []                  => "line 1: r0 is always 0, and can't be written"
   ".memory a 1", [1, 2]          => "the input has 2 words, and the program's memory has 1"
   ".memory a 10001", []          => "the program asks for 10001 words, and max_words is 10000"
 }
