@@ -48,14 +48,17 @@ demo/ has eight queens, a sudoku, and a roster that's improved by branch and bou
 | `run(max_cycles)` | The same, but returns `:solution(s)`, `:exhausted`, or `:paused` once the cycles are spent. `run(1)` is a single step. |
 | `registers`, `memory()`, `scoreboard`, `cycles`, `peak_trail()`, `trail_size()`, `depth()` | Read the processor between calls. `depth()` is the number of open choices. |
 
-There are no limits unless you set them. For a program that you don't trust, pass `max_words`, which
-covers its memory and scoreboard, and use `run`. A cycle adds at most one choice, of 168 bytes, or
-one trail entry, of 16.
+There are no limits unless you set them, and running out of memory stops the host. For a program
+that you don't trust, pass `max_words`, which covers its memory and scoreboard, and limit its cycles
+over all calls, as in `processor.run(limit - processor.cycles)`. A fresh budget for each call isn't
+enough, since choices can pile up from one solution to the next. A cycle adds at most one choice, of
+168 bytes, or one trail entry, of 16.
 
 ## The processor
 A word is a signed 64-bit number, and arithmetic wraps. There are 16 registers, and r0 is always 0.
 Memory and the scoreboard each have their own addresses, which count words from 0. **A failure
-restores the registers and memory, and never the scoreboard.**
+restores the registers and memory, and never the scoreboard.** The instruction decides which one an
+address is in, so a plain `store` to a name from `.scoreboard` overwrites ordinary memory.
 
 Below, `a` and `b` are registers. `x` is a constant, a register or their sum, and an `[address]` is
 the sum of a constant and up to two registers.
@@ -85,9 +88,10 @@ open. A commit drops the entries that no remaining choice needs, so a loop that 
 commits doesn't grow it. Registers are copied into the choice, and aren't trailed.
 
 **Cycles.** An instruction takes one, and one more for each word that it trails, restores or yields.
-A commit takes one more for each trail entry of the choices that it discards, so one `commit_to` can
-be far cheaper than many commits. Resuming after a solution, and passing a pick that has run out,
-each cost what a `fail` does.
+A commit takes one more for each trail entry of the choices that it discards. So if n nested choices
+each write a different word, committing them one by one takes about n²/2 cycles, and one `commit_to`
+about n. Resuming after a solution, and passing a pick that has run out, each cost what a `fail`
+does.
 
 **Assembly** has one instruction on a line, with an optional `label:` before it and `; comment`
 after it. A constant joins names and decimal or `0x` numbers with `+`, `-` and `*`, and each may have
@@ -135,6 +139,6 @@ choices would be open, which takes over 700 GB, and if the cycle count would rea
   which only reads r0 is accepted is only tested.
 
 **Only tested:** the bytes and errors that `assemble` gives, which byte stands for which opcode, the
-reason that loading gives for a refusal, and the messages. Random programs are also run side
-by side with a separate model in tests/, which reads the bytes itself. test/large.stet tries a
-million open choices, ten million trailed words and 300,000 instructions.
+reason that loading gives for a refusal, and the messages. Random programs are also run side by side
+with a separate model in tests/, which reads the bytes itself. test/large.stet tries a million open
+choices, ten million trailed words and 300,000 instructions.
