@@ -41,6 +41,23 @@ test "the last roster is the cheapest of all" {
   }
 }
 
+test "the roster takes 12 solutions and 11,472 cycles on the demo's costs" {
+  var processor = Processor(assemble(roster), costs.flat_map(night => copy night[..]))
+  var found = List<Int>()
+  while processor.next() is some(solution) { found.push(solution.registers[2]) }
+  expect found.size == 12 and found.last() == 15 and processor.cycles == 11_472
+}
+
+test "the roster is refused if it keeps its best cost with a plain store" {
+  _ = assemble(roster.replace("store_score r2, [best]", "store r2, [best]")) catch error {
+    expect "{error}"
+      == "line 36: '[best]' is on the scoreboard, and this instruction uses ordinary memory"
+    return
+  }
+
+  expect false
+}
+
 test "the demo prints its answers" {
   var stdout = FakeStdout.new()
   code = with Console = edit stdout, Log = FakeLog.new() { main() }
