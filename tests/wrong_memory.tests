@@ -1,6 +1,7 @@
 // An address that names the wrong memory is refused, and nothing else is.
 
 import backtrack { assemble }
+import random
 import ./helpers { load }
 
 // So a and s are 0, b is 2 and t is 3, and what follows begins on line 5.
@@ -76,4 +77,116 @@ test "an address that goes through a register isn't checked" {
   var processor = load(names + "set r1, 7\nset r2, s\nstore r1, [r2]\nset r2, 1\nyield r2, [a]")
   solution = processor.next() else panic("no solution")
   expect solution.words == [7] and solution.cycles == 6 and processor.scoreboard == [0, 0, 0, 0]
+}
+
+const mnemonics = ["load", "store", "yield", "load_score", "store_score"]
+
+// This asks the processor which memory an instruction uses, and not the assembler's rule.
+test "an instruction takes just the names of the memory that it reaches" {
+  for mnemonic in mnemonics {
+    var processor = load("set r1, 1\n{mnemonic} r1, [0]\nfail")
+    var uses_scoreboard = false
+    _ = processor.next() catch fault {
+      uses_scoreboard = fault.cause is :bad_scoreboard_address(_)
+      none
+    }
+
+    expect (refusal("{mnemonic} r1, [t]") is none) == uses_scoreboard
+    expect (refusal("{mnemonic} r1, [b]") is none) == not uses_scoreboard
+  }
+}
+
+// A name or a sum, with the value and the counts that it should have.
+type Drawn { text: Text, value: Int, ordinary: Int = 0, scoreboard: Int = 0 }
+
+fn Drawn.negated(self) -> Drawn {
+  Drawn { text: "-{@text}", value: -@value, ordinary: -@ordinary, scoreboard: -@scoreboard }
+}
+
+// The label is of the second instruction, so its value is 1.
+const declared: List<Drawn> = [
+  Drawn { text: "a", value: 0, ordinary: 1 },
+  Drawn { text: "b", value: 2, ordinary: 1 },
+  Drawn { text: "s", value: 0, scoreboard: 1 },
+  Drawn { text: "t", value: 3, scoreboard: 1 },
+  Drawn { text: "label", value: 1 },
+  Drawn { text: "1", value: 1 },
+]
+
+fn draw_factor(known: [Drawn], edit rng: random.Rng) -> Drawn {
+  factor = known[rng.below(known.size)]
+  if rng.below(3) == 0 { factor.negated() } else { factor }
+}
+
+fn draw_term(known: [Drawn], edit rng: random.Rng) -> Drawn {
+  first = draw_factor(known, edit rng)
+  if rng.below(5) > 0 { return first }
+  second = draw_factor(declared, edit rng)
+  Drawn { text: "{first.text} * {second.text}", value: first.value * second.value }
+}
+
+fn draw_sum(known: [Drawn], edit rng: random.Rng) -> Drawn {
+  var sum = draw_term(known, edit rng)
+  for _ in 0..rng.below(4) {
+    term = draw_term(known, edit rng)
+    (operator, sign) = if rng.below(2) == 0 { ("+", 1) } else { ("-", -1) }
+    space = ["", " ", "\t"][rng.below(3)]
+    sum.text.add("{space}{operator}{space}{term.text.replace("-", "-{space}")}")
+    sum.value += sign * term.value
+    sum.ordinary += sign * term.ordinary
+    sum.scoreboard += sign * term.scoreboard
+  }
+
+  sum
+}
+
+test "a drawn address is refused just if it counts for the other memory" (seed: u64) {
+  var rng = random.new(seed), known = copy declared, constants = ""
+  for n in 0..6 {
+    sum = draw_sum(known, edit rng)
+    constants.add(".const c{n} {sum.text}\n")
+    known.push(Drawn { ..sum, text: "c{n}" })
+  }
+
+  for mnemonic in mnemonics {
+    sum = draw_sum(known, edit rng)
+    registers = ["", " + r2", " + r2 + r3"][rng.below(3)]
+    operand = "[{sum.text}{registers}]"
+
+    // The constants are below the instruction, which never runs.
+    lines = "fail\nlabel: {mnemonic} r1, {operand}\n{constants}"
+    uses_scoreboard = mnemonic.ends_with("_score")
+    if uses_scoreboard and sum.ordinary != 0 {
+      expect refusal(lines) == in_memory(6, operand)
+    } else if not uses_scoreboard and sum.scoreboard != 0 {
+      expect refusal(lines) == on_scoreboard(6, operand)
+    } else {
+      expect same_bytes(lines, "fail\n{mnemonic} r1, [{sum.value}{registers}]")
+    }
+
+    expect same_bytes("fail\nlabel: set r1, {sum.text}\n{constants}", "fail\nset r1, {sum.value}")
+  }
+}
+
+// Every one of these constants is 0, so nothing limits how often its count can double.
+test "a count is exact, however large it gets" {
+  var constants = ".const s0 s\n.const a0 a\n"
+  for n in 0..260 {
+    constants.add(".const s{n + 1} s{n} + s{n}\n.const a{n + 1} a{n} - -a{n}\n")
+  }
+
+  for n in [31, 32, 61, 62, 63, 64, 65, 124, 127, 128, 256, 260] {
+    for (mnemonic, x) in [("load", "s"), ("load_score", "a")] {
+      (whole, half) = ("{x}{n}", "{x}{n - 1}")
+      for sum in [whole, "-{whole}", "{whole} - {half}", "{whole} + {x} - {half} - {half}"] {
+        expected = if x == "s" { on_scoreboard(5, "[{sum}]") } else { in_memory(5, "[{sum}]") }
+        expect refusal("{mnemonic} r1, [{sum}]\n{constants}") == expected
+      }
+
+      cancelled = "{whole} - {half} - {half}"
+      expect same_bytes("{mnemonic} r1, [{cancelled}]\n{constants}", "{mnemonic} r1, [0]")
+    }
+
+    expect same_bytes("load r1, [a{n}]\nset r1, s{n}\n{constants}", "load r1, [0]\nset r1, 0")
+  }
 }
