@@ -1,10 +1,7 @@
 # Notes
 
 ## Open questions about the spec
-- **Should the assembler refuse a name from the wrong memory?** Today a name is just a number, so
-  `store r2, [best]`, where `best` is on the scoreboard, overwrites an ordinary word and is undone.
-  With that one slip, demo/roster.asm gives wrong rosters and no error. Refusing it would take a
-  rule for sums that mix names, and could refuse programs that assemble today.
+None.
 
 ## Rules that must always hold
 1. After a failure, my registers and memory are exactly as they were at the newest remaining choice.
@@ -16,6 +13,8 @@
 6. The cycle count and the peak trail use are exact, and don't depend on when the host pauses.
 7. A bad program gets an error that says where. It never passes for a search with no solutions,
    and can't crash or hang a host that limits its memory and its total cycles.
+8. If my address names the wrong memory, by README.md's rule, I get an error with its line, and no
+   program. That rule refuses nothing else, and changes no program's bytes.
 
 ## Other rules
 - Program order means that the code after a `choose` runs first, and then the alternative that it
@@ -30,3 +29,5 @@
 - A hexadecimal number gives a word's 64 bits, so `0xffffffffffffffff` is -1. Any other constant
   that doesn't fit a word is refused, and that includes `-0x8000000000000000`.
 - A program has at most 2^32 - 1 instructions. The assembler refuses the next as out of range.
+- An address in the wrong memory is reported only if the source has no other error, even on a later
+  line. Of several such addresses, the first is reported.

@@ -58,7 +58,7 @@ enough, since choices can pile up from one solution to the next. A cycle adds at
 A word is a signed 64-bit number, and arithmetic wraps. There are 16 registers, and r0 is always 0.
 Memory and the scoreboard each have their own addresses, which count words from 0. **A failure
 restores the registers and memory, and never the scoreboard.** The instruction decides which one an
-address is in, so a plain `store` to a name from `.scoreboard` overwrites ordinary memory.
+address is in, and the assembler refuses an address that names the other.
 
 Below, `a` and `b` are registers. `x` is a constant, a register or their sum, and an `[address]` is
 the sum of a constant and up to two registers.
@@ -99,9 +99,32 @@ a minus sign, as in `n * -2`. `.const name n` names one, and `.memory name n` or
 reserves the next `n` words and names their first address. A directive can only use names from above
 it.
 
+**The wrong memory.** A name from `.memory` belongs to ordinary memory, and a name from
+`.scoreboard` to the scoreboard. Every sum has a count for each of the two:
+- A name that's a term by itself counts 1 for its memory if it's added, and -1 if it's subtracted. A
+  minus sign on the name turns that round, so `x - -a` adds `a`.
+- A `.const` name carries both counts of the sum that defined it.
+- Numbers, registers, labels and products count nothing.
+
+An address is refused if its count isn't 0 for the memory that its instruction doesn't use, even in
+code that never runs. `yield` uses ordinary memory. The distance between two names of the same
+memory, `b - a`, may be used in either.
+
+```text
+line 36: '[best]' is on the scoreboard, and this instruction uses ordinary memory
+```
+
+Only addresses are checked, so any name may be a value or a size. **An address that reaches an
+instruction through a register isn't checked:** if `best` is on the scoreboard, `set r2, best` and
+then `store r1, [r2]` overwrites ordinary memory, with no error.
+
 ## Speed
 On one core of a shared 2.1 GHz Xeon, bench/main.stet runs 170 to 580 million cycles a second, and
 finds all 14,200 ways to place 12 queens in about 0.3 s.
+
+`assemble` reads a million lines in under a second. But counts are exact at any size, so a chain of
+constants that each double the count of the one before takes quadratic time: about 1 s for 100,000
+of them, and 3 minutes for a million. So limit the size of a source that you don't trust.
 
 ## What's proved, and what's tested
 **Proved: the processor does just what a plain one does.** plain_processor.stet and

@@ -1,5 +1,6 @@
 // Turns assembly text into a program. README.md describes the language.
 
+import ./counts { MemoryKind, Mention, Tally, nonzero_counts, only_look_back }
 import ./isa { Instruction, Opcode, Program, Register }
 
 pub data AssemblyError { line: Size, problem: Problem }
@@ -14,6 +15,7 @@ pub type Problem =
   | out_of_range(Text)
   | not_a_target(Text)
   | writes_r0
+  | wrong_memory(Text, MemoryKind)  // The address, and the memory that it wrongly names.
 
 pub AssemblyError is Shown {
   fn text(self) -> Text {
@@ -27,29 +29,44 @@ pub AssemblyError is Shown {
       :out_of_range(text) => "'{text}' is out of range"
       :not_a_target(text) => "'{text}' isn't the label of an instruction"
       :writes_r0 => "r0 is always 0, and can't be written"
+      :wrong_memory(text, :scoreboard) =>
+        "'{text}' is on the scoreboard, and this instruction uses ordinary memory"
+      :wrong_memory(text, :ordinary) =>
+        "'{text}' is in ordinary memory, and this instruction uses the scoreboard"
     }
 
     "line {@line}: {reason}"
   }
 }
 
-type Symbol { value: Int, is_label: Bool = false }
+// `tally` is a position in the assembler's tallies. A label counts nothing, so it has none.
+type Symbol { value: Int, is_label: Bool = false, tally: Size? = none }
 
 // An instruction whose operands wait until every label is known.
 type Statement { line: Size, opcode: Opcode, operands: Text }
 
+// An operand that waits to be checked until every count is known.
+type Address { line: Size, text: Text, tally: Size, wrong_memory: MemoryKind }
+
 type Assembler {
   symbols: Map<Text, Symbol> = Map(),
   statements: List<Statement> = [],
+  addresses: List<Address> = [],
+  tallies: List<Tally> = [],
   memory_size: u32 = 0,
   scoreboard_size: u32 = 0,
 }
+  claim only_look_back(@tallies)
+  claim every _, symbol in @symbols {
+    if symbol.tally is some(at) { at < @tallies.size }
+  }
+  claim every address in @addresses { address.tally < @tallies.size }
 
 // One of the things that a sum adds or subtracts: a register, or a product.
 type Term { text: Str, is_subtracted: Bool }
 
 // What an operand adds up.
-type Sum { registers: List<Register>, constant: Int }
+type Sum { registers: List<Register>, constant: Int, mentions: List<Mention> }
 
 pub fn assemble(source: Str) -> Program fails AssemblyError {
   claim if succeeds { result.code.size <= u32.max_value() }
@@ -66,12 +83,13 @@ pub fn assemble(source: Str) -> Program fails AssemblyError {
   }
 
   var code = List<Instruction>()
-  for statement in assembler.statements {
-    code.push(assembler.instruction(statement) catch problem {
-      fail AssemblyError { line: statement.line, problem }
+  for at in 0..assembler.statements.size {
+    code.push(assembler.instruction(at) catch problem {
+      fail AssemblyError { line: assembler.statements[at].line, problem }
     })
   }
 
+  assembler.check_addresses()
   Program { memory_size: assembler.memory_size, scoreboard_size: assembler.scoreboard_size, code }
 }
 
@@ -87,10 +105,12 @@ fn Assembler.read_line(edit self, text: Str, line: Size) fails Problem {
   match word {
     ".const" => {
       (name, value) = first_word(operands)
-      @define(name, Symbol { value: @sum(value, max_registers: 0).constant })
+      Sum { constant, mentions, .. } = @sum(value, max_registers: 0)
+      @tallies.push(Tally { mentions })
+      @define(name, Symbol { value: constant, tally: @tallies.size - 1 })
     }
-    ".memory" => @memory_size = @reserve(operands, @memory_size)
-    ".scoreboard" => @scoreboard_size = @reserve(operands, @scoreboard_size)
+    ".memory" => @memory_size = @reserve(operands, :ordinary, @memory_size)
+    ".scoreboard" => @scoreboard_size = @reserve(operands, :scoreboard, @scoreboard_size)
     else => {
       opcode =
         Opcode.all.first_where(known => known.mnemonic == word) else fail :unknown_mnemonic(word)
@@ -100,20 +120,27 @@ fn Assembler.read_line(edit self, text: Str, line: Size) fails Problem {
 }
 
 // Names the words that begin at `start`, and returns where they end.
-fn Assembler.reserve(edit self, operands: Str, start: u32) -> u32 fails Problem {
+fn Assembler.reserve(edit self, operands: Str, memory: MemoryKind, start: u32) -> u32
+    fails Problem {
   (name, size_text) = first_word(operands)
   size = u32.of(@sum(size_text, max_registers: 0).constant) else fail :out_of_range(size_text)
-  @define(name, Symbol { value: start })
+  @tallies.push(Tally { reserved_in: memory })
+  @define(name, Symbol { value: start, tally: @tallies.size - 1 })
   start.checked_add(size) else fail :out_of_range(size_text)
 }
 
 fn Assembler.define(edit self, name: Str, symbol: Symbol) fails Problem {
+  proved require if symbol.tally is some(at) { at < @tallies.size }
+
   if not is_name(name) or register_named(name) is not none { fail :bad_name(name) }
   if @symbols.has(name) { fail :duplicate_name(name) }
   @symbols[name] = symbol
 }
 
-fn Assembler.instruction(self, statement: Statement) -> Instruction fails Problem {
+fn Assembler.instruction(edit self, at: Size) -> Instruction fails Problem {
+  proved require at < @statements.size
+
+  statement = @statements[at]
   kinds = statement.opcode.operands
   texts = statement.operands.split(',').map(text => text.trim())
   count = if statement.operands.is_empty() { 0 } else { texts.size }
@@ -137,6 +164,9 @@ fn Assembler.instruction(self, statement: Statement) -> Instruction fails Proble
         instruction.c = sum.registers.first() else 0
         instruction.b = sum.registers.get(1) else 0
         instruction.constant = sum.constant
+        wrong_memory = wrong_memory_for(statement.opcode)
+        @addresses.push(Address { line: statement.line, text, tally: @tallies.size, wrong_memory })
+        @tallies.push(Tally { mentions: sum.mentions })
       }
       :target => instruction.target = @target(text)
     }
@@ -144,6 +174,25 @@ fn Assembler.instruction(self, statement: Statement) -> Instruction fails Proble
 
   if instruction.writes_r0() { fail :writes_r0 }
   instruction
+}
+
+fn wrong_memory_for(opcode: Opcode) -> MemoryKind {
+  if opcode is :load_score | :store_score { :ordinary } else { :scoreboard }
+}
+
+fn Assembler.check_addresses(self) fails AssemblyError {
+  in_ordinary = nonzero_counts(@tallies, :ordinary)
+  on_scoreboard = nonzero_counts(@tallies, :scoreboard)
+  for Address { line, text, tally, wrong_memory } in @addresses {
+    is_wrong = match wrong_memory {
+      :ordinary => in_ordinary[tally]
+      :scoreboard => on_scoreboard[tally]
+    }
+
+    if is_wrong {
+      fail AssemblyError { line, problem: :wrong_memory(text, wrong_memory) }
+    }
+  }
 }
 
 fn Assembler.target(self, name: Str) -> u32 fails Problem {
@@ -154,8 +203,12 @@ fn Assembler.target(self, name: Str) -> u32 fails Problem {
 
 // Reads terms that are joined by + and -, as in "board + r1 - 2 * n". A register can only be added.
 fn Assembler.sum(self, text: Str, max_registers: Size) -> Sum fails Problem {
+  claim if succeeds {
+    every mention in result.mentions { mention.at < @tallies.size }
+  }
+
   // The total is wider than a word so that the lowest word can be written as a negated number.
-  var registers = List<Register>(), total = i128(0)
+  var registers = List<Register>(), total = i128(0), mentions = List<Mention>()
   for term in terms(text) {
     if register_named(term.text) is some(register) {
       if term.is_subtracted or registers.size == max_registers { fail :bad_operand(text) }
@@ -170,9 +223,16 @@ fn Assembler.sum(self, text: Str, max_registers: Size) -> Sum fails Problem {
     }
 
     total = total.checked_add(product) else fail :out_of_range(text)
+    if @mention(term) is some(mention) { mentions.push(mention) }
   }
 
-  Sum { registers, constant: Int.of(total) else fail :out_of_range(text) }
+  Sum { registers, constant: Int.of(total) else fail :out_of_range(text), mentions }
+}
+
+// Returns none for a term that counts nothing. A number or a product isn't the name of any symbol.
+fn Assembler.mention(self, term: Term) -> Mention? {
+  symbol = try @symbols.get(term.text.trim_prefix("-").trim())
+  Mention { at: try symbol.tally, is_subtracted: term.is_subtracted != term.text.starts_with("-") }
 }
 
 // Splits a sum at its operators. A - that doesn't follow an operand is a sign, as in "r1 + -2".

@@ -8,6 +8,7 @@ pub module
 must only panic explicitly
 
 import ./assembler
+import ./counts
 import ./isa
 import ./processor
 
@@ -17,6 +18,7 @@ pub type Outcome = processor.Outcome
 
 pub type AssemblyError = assembler.AssemblyError
 pub type Problem = assembler.Problem
+pub type MemoryKind = counts.MemoryKind
 pub type Malformed = isa.Malformed
 pub type DoesNotFit = processor.DoesNotFit
 pub type Fault = processor.Fault

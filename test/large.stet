@@ -64,9 +64,22 @@ fn long_program() -> Bool {
     == List.filled_by(100_000, n => n)
 }
 
+// Doubles a count 100,000 times. It cancels in the first address, and not in the second.
+fn large_count() -> Bool {
+  var source = ".scoreboard c0 1\n"
+  for n in 0..100_000 { source.add(".const c{n + 1} c{n} + c{n}\n") }
+  source.add("load r1, [c100000 - c99999 - c99999]\nload r1, [c100000 - c99999]")
+  _ = assemble(source) catch error {
+    return error.line == 100_003 and error.problem is :wrong_memory(_, :scoreboard)
+  }
+
+  false
+}
+
 fn main() {
   if Processor(assemble(queens), [12]).count() != 14_200 { fail WrongAnswer { search: "queens" } }
   if not deep_choices() { fail WrongAnswer { search: "deep_choices" } }
   if not long_trail() { fail WrongAnswer { search: "long_trail" } }
   if not long_program() { fail WrongAnswer { search: "long_program" } }
+  if not large_count() { fail WrongAnswer { search: "large_count" } }
 }
