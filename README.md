@@ -150,6 +150,11 @@ field from its place. Loading and `assemble` never panic, and they and `run` alw
 processor and its memory always have the same number of choices open, and `run` and `next` never
 panic, except at the two checks below.
 
+**Proved of the check for the wrong memory.** Given the names that the assembler found in each sum,
+the counts are exact at any size, and it refuses just the sources in which an address counts for the
+wrong memory. Finding those names and their signs, which memory an instruction uses, and the line
+that's reported are only tested, on drawn sums and constants.
+
 **Checked at run time.** `run` and `next` can panic in two places, which `stet add` reports: if 2^32
 choices would be open, which takes over 700 GB, and if the cycle count would reach 2^63.
 
@@ -164,4 +169,4 @@ choices would be open, which takes over 700 GB, and if the cycle count would rea
 **Only tested:** the bytes and errors that `assemble` gives, which byte stands for which opcode, the
 reason that loading gives for a refusal, and the messages. Random programs are also run side by side
 with a separate model in tests/, which reads the bytes itself. test/large.stet tries a million open
-choices, ten million trailed words and 300,000 instructions.
+choices, ten million trailed words, 300,000 instructions and a count that doubles 100,000 times.

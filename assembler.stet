@@ -1,6 +1,6 @@
 // Turns assembly text into a program. README.md describes the language.
 
-import ./counts { MemoryKind, Mention, Tally, nonzero_counts, only_look_back }
+import ./counts { MemoryKind, Mention, Tally, exact_counts, nonzero_counts, only_look_back }
 import ./isa { Instruction, Opcode, Program, Register }
 
 pub data AssemblyError { line: Size, problem: Problem }
@@ -181,6 +181,10 @@ fn wrong_memory_for(opcode: Opcode) -> MemoryKind {
 }
 
 fn Assembler.check_addresses(self) fails AssemblyError {
+  claim succeeds == every address in @addresses {
+    exact_counts(@tallies, address.wrong_memory)[address.tally] == 0
+  }
+
   in_ordinary = nonzero_counts(@tallies, :ordinary)
   on_scoreboard = nonzero_counts(@tallies, :scoreboard)
   for Address { line, text, tally, wrong_memory } in @addresses {
