@@ -73,10 +73,6 @@ pub fn nonzero_counts(tallies: [Tally], memory: MemoryKind) -> List<Bool> {
     spec before = carries
     spec was_nonzero = is_nonzero
     for at, tally in tallies {
-      invariant every later in at..tallies.size {
-        carries[later] == before[later] and is_nonzero[later] == was_nonzero[later]
-      }
-
       invariant every done in 0..at {
         is_split(tallies[done], before[done], digits[..done], digits[done], carries[done])
       }
@@ -88,8 +84,6 @@ pub fn nonzero_counts(tallies: [Tally], memory: MemoryKind) -> List<Bool> {
       var total = i128(carries[at])
       for added, mention in tally.mentions {
         invariant total == carries[at] + mentioned(tally.mentions[..added], digits[..at])
-        invariant -(added + 1) * base < total < (added + 1) * base
-        invariant at > round or total == carries[at]
 
         total += if mention.is_subtracted { -digits[mention.at] } else { digits[mention.at] }
       }

@@ -41,14 +41,6 @@ proof fn round_splits(tallies: [Tally], before: [Int], digits: [Int], after: [In
   }
 }
 
-proof fn zeros_mentioned(mentions: [Mention], values: [Int]) {
-  require every value in values { value == 0 }
-
-  claim mentioned(mentions, values) == 0
-
-  if mentions.size > 0 { zeros_mentioned(mentions[..mentions.size - 1], values) }
-}
-
 // With no carry left, nothing is left of any count.
 proof fn zeros_total(tallies: [Tally], carries: [Int]) {
   require tallies.size <= carries.size, every carry in carries { carry == 0 }
@@ -58,6 +50,5 @@ proof fn zeros_total(tallies: [Tally], carries: [Int]) {
   if tallies.last() is some(last) {
     earlier = tallies[..tallies.size - 1]
     zeros_total(earlier, carries)
-    zeros_mentioned(last.mentions, totals(earlier, carries))
   }
 }
