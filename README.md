@@ -54,6 +54,12 @@ over all calls, as in `processor.run(limit - processor.cycles)`. A fresh budget 
 enough, since choices can pile up from one solution to the next. A cycle adds at most one choice, of
 168 bytes, or one trail entry, of 16.
 
+A long search needs more cycles than its host has memory for choices, so a limit on cycles won't do.
+Run it in short slices, such as `run(10_000)`, and read `depth()` and `trail_size()` after every
+call, whether it paused or found a solution. Stop if `168 * depth() + 16 * trail_size()` is over
+your limit in bytes. That slice added at most 10,000 choices and entries, or 1.7 MB. The lists that
+hold them keep room to grow and don't shrink, so set the limit well below the memory that you have.
+
 ## The processor
 A word is a signed 64-bit number, and arithmetic wraps. There are 16 registers, and r0 is always 0.
 Memory and the scoreboard each have their own addresses, which count words from 0. **A failure

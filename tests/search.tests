@@ -165,3 +165,26 @@ test "pausing changes no solution and no count" (budget: u8) {
 
   expect unpaused.next() is none and paused.cycles == unpaused.cycles
 }
+
+// Runs in slices of 100 cycles, as README.md advises, until it holds over 50,000 bytes or is over.
+fn run_in_slices(source: Text) -> (Int, Int) {
+  var processor = load(source)
+  loop {
+    outcome = processor.run(100)
+    bytes = 168 * processor.depth() + 16 * processor.trail_size()
+    if bytes > 50_000 or outcome is :exhausted { return (bytes, processor.cycles) }
+  }
+}
+
+test "a host that runs in slices stops a search that grows, and finishes a long one that doesn't" {
+  for growing in [
+    "again: choose again\njump again",
+    "again: choose on\nchoose on\nyield r0, [0]\non: jump again",
+    ".memory a 9000\nchoose on\non: store r1, [a + r1]\nadd r1, r1, 1\njump on",
+  ] {
+    expect 50_000 < run_in_slices(growing).0 <= 50_000 + 168 * 100
+  }
+
+  (bytes, cycles) = run_in_slices(".memory a 1\npick r1, r0, 10000\nstore r1, [a]\nfail")
+  expect bytes == 0 and cycles > 40_000
+}
