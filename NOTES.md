@@ -1,7 +1,10 @@
 # Notes
 
 ## Open questions about the spec
-None.
+- **Should a count have a limit?** The rule for the wrong memory gives none, so counts are exact. A
+  source whose constants keep doubling a count then takes quadratic time to assemble: about 1 s for
+  100,000 of them, and 3 minutes for a million. A limit would keep the time linear, but would refuse
+  sources that the rule accepts.
 
 ## Rules that must always hold
 1. After a failure, my registers and memory are exactly as they were at the newest remaining choice.
