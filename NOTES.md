@@ -1,10 +1,7 @@
 # Notes
 
 ## Open questions about the spec
-- **Should a count have a limit?** The rule for the wrong memory gives none, so counts are exact. A
-  source whose constants keep doubling a count then takes quadratic time to assemble: about 1 s for
-  100,000 of them, and 3 minutes for a million. A limit would keep the time linear, but would refuse
-  sources that the rule accepts.
+None.
 
 ## Rules that must always hold
 1. After a failure, my registers and memory are exactly as they were at the newest remaining choice.
@@ -17,7 +14,13 @@
 7. A bad program gets an error that says where. It never passes for a search with no solutions,
    and can't crash or hang a host that limits its memory and its total cycles.
 8. If my address names the wrong memory, by README.md's rule, I get an error with its line, and no
-   program. That rule refuses nothing else, and changes no program's bytes.
+   program. That rule refuses nothing else but a `.const` whose count doesn't fit a word, and
+   changes no program's bytes.
+9. A search that I save and resume, at any points and any number of times, gives just the solutions,
+   faults, registers, memory, scoreboard and counts of one that never stopped.
+10. A damaged save is refused, and no bytes at all can crash or hang a host that limits its memory
+    and the cycles that it runs.
+11. A forged save is refused, or gives a processor that keeps all of these rules from there on.
 
 ## Other rules
 - Program order means that the code after a `choose` runs first, and then the alternative that it
@@ -34,3 +37,10 @@
 - A program has at most 2^32 - 1 instructions. The assembler refuses the next as out of range.
 - An address in the wrong memory is reported only if the source has no other error, even on a later
   line. Of several such addresses, the first is reported.
+- A `.const` whose count doesn't fit a word is reported just where a value that didn't fit would be.
+  Only the whole sum has to fit, and a count of -2^63 does.
+- A save is checked for its mark, then its version, and then damage, before anything else. So one
+  that's damaged in its first 8 bytes may be reported as not a save, or as of another version, and a
+  damaged one is never reported as over a limit.
+- `max_words` doesn't count a save's choices, trail or latest solution.
+- Saving never fails, even at a cycle count that resuming would refuse.
