@@ -109,7 +109,8 @@ it.
 `.scoreboard` to the scoreboard. Every sum has a count for each of the two:
 - A name that's a term by itself counts 1 for its memory if it's added, and -1 if it's subtracted. A
   minus sign on the name turns that round, so `x - -a` adds `a`.
-- A `.const` name carries both counts of the sum that defined it.
+- A `.const` name carries both counts of the sum that defined it. If either doesn't fit a word, the
+  `.const` is refused as out of range. An address's own counts are exact at any size.
 - Numbers, registers, labels and products count nothing.
 
 An address is refused if its count isn't 0 for the memory that its instruction doesn't use, even in
@@ -128,9 +129,7 @@ then `store r1, [r2]` overwrites ordinary memory, with no error.
 On one core of a shared 2.1 GHz Xeon, bench/main.stet runs 170 to 580 million cycles a second, and
 finds all 14,200 ways to place 12 queens in about 0.3 s.
 
-`assemble` reads a million lines in under a second. But counts are exact at any size, so a chain of
-constants that each double the count of the one before takes quadratic time: about 1 s for 100,000
-of them, and 3 minutes for a million. So limit the size of a source that you don't trust.
+`assemble` takes linear time, and reads a million lines in under a second.
 
 ## What's proved, and what's tested
 **Proved: the processor does just what a plain one does.** plain_processor.stet and
@@ -156,10 +155,11 @@ field from its place. Loading and `assemble` never panic, and they and `run` alw
 processor and its memory always have the same number of choices open, and `run` and `next` never
 panic, except at the two checks below.
 
-**Proved of the check for the wrong memory.** Given the names that the assembler found in each sum,
-the counts are exact at any size, and it refuses just the sources in which an address counts for the
-wrong memory. Finding those names and their signs, which memory an instruction uses, and the line
-that's reported are only tested, on drawn sums and constants.
+**Proved of the check for the wrong memory.** Given the names that the assembler found in a sum, its
+counts are exact, a constant's are refused just if one doesn't fit a word, and the check refuses
+just the sources in which an address counts for the wrong memory. Finding those names with their
+signs and counts, which memory an instruction uses, and the error and line that are reported are
+only tested, on drawn sums and constants.
 
 **Checked at run time.** `run` and `next` can panic in two places, which `stet add` reports: if 2^32
 choices would be open, which takes over 700 GB, and if the cycle count would reach 2^63.
@@ -175,4 +175,4 @@ choices would be open, which takes over 700 GB, and if the cycle count would rea
 **Only tested:** the bytes and errors that `assemble` gives, which byte stands for which opcode, the
 reason that loading gives for a refusal, and the messages. Random programs are also run side by side
 with a separate model in tests/, which reads the bytes itself. test/large.stet tries a million open
-choices, ten million trailed words, 300,000 instructions and a count that doubles 100,000 times.
+choices, ten million trailed words, 300,000 instructions and a chain of a million constants.

@@ -1,6 +1,6 @@
 // Turns assembly text into a program. README.md describes the language.
 
-import ./counts { MemoryKind, Mention, Tally, exact_counts, nonzero_counts, only_look_back }
+import ./counts { Counts, MemoryKind, Mention, exact_count }
 import ./isa { Instruction, Opcode, Program, Register }
 
 pub data AssemblyError { line: Size, problem: Problem }
@@ -39,28 +39,21 @@ pub AssemblyError is Shown {
   }
 }
 
-// `tally` is a position in the assembler's tallies. A label counts nothing, so it has none.
-type Symbol { value: Int, is_label: Bool = false, tally: Size? = none }
+type Symbol { value: Int, is_label: Bool = false, counts: Counts = Counts {} }
 
 // An instruction whose operands wait until every label is known.
 type Statement { line: Size, opcode: Opcode, operands: Text }
 
-// An operand that waits to be checked until every count is known.
-type Address { line: Size, text: Text, tally: Size, wrong_memory: MemoryKind }
+// An operand that waits to be checked until the source is known to have no other error.
+type Address { line: Size, text: Text, mentions: List<Mention>, wrong_memory: MemoryKind }
 
 type Assembler {
   symbols: Map<Text, Symbol> = Map(),
   statements: List<Statement> = [],
   addresses: List<Address> = [],
-  tallies: List<Tally> = [],
   memory_size: u32 = 0,
   scoreboard_size: u32 = 0,
 }
-  claim only_look_back(@tallies)
-  claim every _, symbol in @symbols {
-    if symbol.tally is some(at) { at < @tallies.size }
-  }
-  claim every address in @addresses { address.tally < @tallies.size }
 
 // One of the things that a sum adds or subtracts: a register, or a product.
 type Term { text: Str, is_subtracted: Bool }
@@ -106,11 +99,12 @@ fn Assembler.read_line(edit self, text: Str, line: Size) fails Problem {
     ".const" => {
       (name, value) = first_word(operands)
       Sum { constant, mentions, .. } = @sum(value, max_registers: 0)
-      @tallies.push(Tally { mentions })
-      @define(name, Symbol { value: constant, tally: @tallies.size - 1 })
+      counts = Counts.of(mentions) else fail :out_of_range(value)
+      @define(name, Symbol { value: constant, counts })
     }
-    ".memory" => @memory_size = @reserve(operands, :ordinary, @memory_size)
-    ".scoreboard" => @scoreboard_size = @reserve(operands, :scoreboard, @scoreboard_size)
+    ".memory" => @memory_size = @reserve(operands, Counts { ordinary: 1 }, @memory_size)
+    ".scoreboard" =>
+      @scoreboard_size = @reserve(operands, Counts { scoreboard: 1 }, @scoreboard_size)
     else => {
       opcode =
         Opcode.all.first_where(known => known.mnemonic == word) else fail :unknown_mnemonic(word)
@@ -120,18 +114,14 @@ fn Assembler.read_line(edit self, text: Str, line: Size) fails Problem {
 }
 
 // Names the words that begin at `start`, and returns where they end.
-fn Assembler.reserve(edit self, operands: Str, memory: MemoryKind, start: u32) -> u32
-    fails Problem {
+fn Assembler.reserve(edit self, operands: Str, counts: Counts, start: u32) -> u32 fails Problem {
   (name, size_text) = first_word(operands)
   size = u32.of(@sum(size_text, max_registers: 0).constant) else fail :out_of_range(size_text)
-  @tallies.push(Tally { reserved_in: memory })
-  @define(name, Symbol { value: start, tally: @tallies.size - 1 })
+  @define(name, Symbol { value: start, counts })
   start.checked_add(size) else fail :out_of_range(size_text)
 }
 
 fn Assembler.define(edit self, name: Str, symbol: Symbol) fails Problem {
-  proved require if symbol.tally is some(at) { at < @tallies.size }
-
   if not is_name(name) or register_named(name) is not none { fail :bad_name(name) }
   if @symbols.has(name) { fail :duplicate_name(name) }
   @symbols[name] = symbol
@@ -165,8 +155,12 @@ fn Assembler.instruction(edit self, at: Size) -> Instruction fails Problem {
         instruction.b = sum.registers.get(1) else 0
         instruction.constant = sum.constant
         wrong_memory = wrong_memory_for(statement.opcode)
-        @addresses.push(Address { line: statement.line, text, tally: @tallies.size, wrong_memory })
-        @tallies.push(Tally { mentions: sum.mentions })
+        @addresses.push(Address {
+          line: statement.line,
+          text,
+          mentions: sum.mentions,
+          wrong_memory,
+        })
       }
       :target => instruction.target = @target(text)
     }
@@ -181,19 +175,11 @@ fn wrong_memory_for(opcode: Opcode) -> MemoryKind {
 }
 
 fn Assembler.check_addresses(self) fails AssemblyError {
-  claim succeeds == every address in @addresses {
-    exact_counts(@tallies, address.wrong_memory)[address.tally] == 0
-  }
+  claim succeeds
+    == every address in @addresses { exact_count(address.mentions, address.wrong_memory) == 0 }
 
-  in_ordinary = nonzero_counts(@tallies, :ordinary)
-  on_scoreboard = nonzero_counts(@tallies, :scoreboard)
-  for Address { line, text, tally, wrong_memory } in @addresses {
-    is_wrong = match wrong_memory {
-      :ordinary => in_ordinary[tally]
-      :scoreboard => on_scoreboard[tally]
-    }
-
-    if is_wrong {
+  for Address { line, text, mentions, wrong_memory } in @addresses {
+    if counts.count(mentions, wrong_memory) != 0 {
       fail AssemblyError { line, problem: :wrong_memory(text, wrong_memory) }
     }
   }
@@ -207,10 +193,6 @@ fn Assembler.target(self, name: Str) -> u32 fails Problem {
 
 // Reads terms that are joined by + and -, as in "board + r1 - 2 * n". A register can only be added.
 fn Assembler.sum(self, text: Str, max_registers: Size) -> Sum fails Problem {
-  claim if succeeds {
-    every mention in result.mentions { mention.at < @tallies.size }
-  }
-
   // The total is wider than a word so that the lowest word can be written as a negated number.
   var registers = List<Register>(), total = i128(0), mentions = List<Mention>()
   for term in terms(text) {
@@ -233,10 +215,10 @@ fn Assembler.sum(self, text: Str, max_registers: Size) -> Sum fails Problem {
   Sum { registers, constant: Int.of(total) else fail :out_of_range(text), mentions }
 }
 
-// Returns none for a term that counts nothing. A number or a product isn't the name of any symbol.
+// Returns none for a number or a product, since neither is the name of any symbol.
 fn Assembler.mention(self, term: Term) -> Mention? {
   symbol = try @symbols.get(term.text.trim_prefix("-").trim())
-  Mention { at: try symbol.tally, is_subtracted: term.is_subtracted != term.text.starts_with("-") }
+  Mention { counts: symbol.counts, is_subtracted: term.is_subtracted != term.text.starts_with("-") }
 }
 
 // Splits a sum at its operators. A - that doesn't follow an operand is a sign, as in "r1 + -2".

@@ -64,15 +64,25 @@ fn long_program() -> Bool {
     == List.filled_by(100_000, n => n)
 }
 
-// Doubles a count 100,000 times. It cancels in the first address, and not in the second.
+// Carries the largest power of two that a count can be through a million constants. It cancels in
+// the first address, and not in the second.
 fn large_count() -> Bool {
   var source = ".scoreboard c0 1\n"
-  for n in 0..100_000 { source.add(".const c{n + 1} c{n} + c{n}\n") }
-  source.add("load r1, [c100000 - c99999 - c99999]\nload r1, [c100000 - c99999]")
+  for n in 0..62 { source.add(".const c{n + 1} c{n} + c{n}\n") }
+  for n in 62..1_000_000 { source.add(".const c{n + 1} c{n} + c{n} - c62\n") }
+  source.add("load r1, [c1000000 - c61 - c61]\nload r1, [c1000000 - c61]")
   _ = assemble(source) catch error {
-    return error.line == 100_003 and error.problem is :wrong_memory(_, :scoreboard)
+    return error.line == 1_000_003 and error.problem is :wrong_memory(_, :scoreboard)
   }
 
+  false
+}
+
+// Tries to double a count a million times.
+fn excessive_count() -> Bool {
+  var source = ".scoreboard c0 1\n"
+  for n in 0..1_000_000 { source.add(".const c{n + 1} c{n} + c{n}\n") }
+  _ = assemble(source) catch error { return "{error}" == "line 64: 'c62 + c62' is out of range" }
   false
 }
 
@@ -82,4 +92,5 @@ fn main() {
   if not long_trail() { fail WrongAnswer { search: "long_trail" } }
   if not long_program() { fail WrongAnswer { search: "long_program" } }
   if not large_count() { fail WrongAnswer { search: "large_count" } }
+  if not excessive_count() { fail WrongAnswer { search: "excessive_count" } }
 }

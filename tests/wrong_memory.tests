@@ -7,10 +7,12 @@ import ./helpers { load }
 // So a and s are 0, b is 2 and t is 3, and what follows begins on line 5.
 const names = ".memory a 2\n.memory b 1\n.scoreboard s 3\n.scoreboard t 1\n"
 
-fn refusal(lines: Str) -> Text? {
-  _ = assemble(names + lines) catch error { return "{error}" }
+fn error_in(source: Str) -> Text? {
+  _ = assemble(source) catch error { return "{error}" }
   none
 }
+
+fn refusal(lines: Str) -> Text? { error_in(names + lines) }
 
 fn on_scoreboard(line: Int, operand: Str) -> Text {
   "line {line}: '{operand}' is on the scoreboard, and this instruction uses ordinary memory"
@@ -168,25 +170,85 @@ test "a drawn address is refused just if it counts for the other memory" (seed: 
   }
 }
 
-// Every one of these constants is 0, so nothing limits how often its count can double.
-test "a count is exact, however large it gets" {
+// Each of s0 to s62 and a0 to a62 is 0, and doubles the count before it. They take 126 lines.
+fn doubling_constants() -> Text {
   var constants = ".const s0 s\n.const a0 a\n"
-  for n in 0..260 {
+  for n in 0..62 {
     constants.add(".const s{n + 1} s{n} + s{n}\n.const a{n + 1} a{n} - -a{n}\n")
   }
 
-  for n in [31, 32, 61, 62, 63, 64, 65, 124, 127, 128, 256, 260] {
+  constants
+}
+
+test "an address's count is exact, however large it gets" {
+  constants = doubling_constants()
+  for n in [31, 32, 61, 62] {
     for (mnemonic, x) in [("load", "s"), ("load_score", "a")] {
       (whole, half) = ("{x}{n}", "{x}{n - 1}")
-      for sum in [whole, "-{whole}", "{whole} - {half}", "{whole} + {x} - {half} - {half}"] {
+      (added, subtracted) = (" + {whole}".repeat(15), " - {whole}".repeat(15))
+      for sum in [
+        whole,
+        "-{whole}",
+        "{whole} - {half}",
+        "{whole} + {x} - {half} - {half}",
+        "{whole}{added}",
+        "-{whole}{subtracted}",
+      ] {
         expected = if x == "s" { on_scoreboard(5, "[{sum}]") } else { in_memory(5, "[{sum}]") }
         expect refusal("{mnemonic} r1, [{sum}]\n{constants}") == expected
       }
 
-      cancelled = "{whole} - {half} - {half}"
-      expect same_bytes("{mnemonic} r1, [{cancelled}]\n{constants}", "{mnemonic} r1, [0]")
+      for cancelled in ["{whole} - {half} - {half}", "0{added}{subtracted}"] {
+        expect same_bytes("{mnemonic} r1, [{cancelled}]\n{constants}", "{mnemonic} r1, [0]")
+      }
     }
 
     expect same_bytes("load r1, [a{n}]\nset r1, s{n}\n{constants}", "load r1, [0]\nset r1, 0")
   }
+}
+
+test "a constant is refused just if one of its counts doesn't fit a word" {
+  constants = doubling_constants()
+  for x in ["s", "a"] {
+    big = "{x}62"
+    for sum in ["{big} + {big} - {x}", "-{big} - {big}", "{big} + {big} + {big} - {big} - {big}"] {
+      expect refusal("{constants}.const c {sum}") is none
+    }
+
+    for sum in ["{big} + {big}", "-{big} - {big} - {x}", "{big} + {big} + {big} + {big}"] {
+      expect refusal("{constants}.const c {sum}") == "line 131: '{sum}' is out of range"
+    }
+
+    // The lowest count can't be negated in a constant, and can in an address.
+    lowest = "{constants}.const c -{big} - {big}\n"
+    expect refusal("{lowest}.const d -c") == "line 132: '-c' is out of range"
+    expect refusal("{lowest}load r1, [-c + c]\nload_score r1, [-c - {big} - {big}]") is none
+  }
+
+  expect refusal("{constants}.const c s62 + a62\n.memory m s62 + s62\nset r1, s62 + s62") is none
+}
+
+test "a count that doesn't fit is reported just where a value that didn't fit would be" {
+  constants = doubling_constants() + ".const big 0x4000000000000000\n"
+  for lines in [
+    "load r1, [s]\n.const c X + X",
+    "jump nowhere\n.const c X + X",
+    "unknown\n.const c X + X",
+    ".const c X + X\nunknown",
+    ".const a X + X",
+    ".const r1 X + X",
+    ".const c X + X + undefined",
+  ] {
+    by_value = refusal(constants + lines.replace("X", "big")) else panic("it assembled")
+    expect refusal(constants + lines.replace("X", "s62")) == by_value.replace("big", "s62")
+  }
+}
+
+test "a count can be doubled 62 times, and no more" {
+  var source = ".scoreboard s 1\n.const c0 s\n"
+  for n in 0..62 { source.add(".const c{n + 1} c{n} + c{n}\n") }
+  expect error_in("{source}load r1, [c62 - c61 - c61]") is none
+  expect error_in("{source}load r1, [c62 + c62 + c62 + c62]")
+    == on_scoreboard(65, "[c62 + c62 + c62 + c62]")
+  expect error_in("{source}.const c63 c62 + c62") == "line 65: 'c62 + c62' is out of range"
 }
