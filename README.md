@@ -47,6 +47,7 @@ demo/ has eight queens, a sudoku, and a roster that's improved by branch and bou
 | `next()`, or a `for` loop | Runs to the next solution, which has `words`, `registers`, `cycles` and `peak_trail`. |
 | `run(max_cycles)` | The same, but returns `:solution(s)`, `:exhausted`, or `:paused` once the cycles are spent. `run(1)` is a single step. |
 | `registers`, `memory()`, `scoreboard`, `cycles`, `peak_trail()`, `trail_size()`, `depth()` | Read the processor between calls. `depth()` is the number of open choices. |
+| `solution_count`, `latest_solution` | How many solutions it has yielded, and the latest just as it was handed over, or none. Both outlast a failure, a fault and the end of the search. |
 
 There are no limits unless you set them, and running out of memory stops the host. For a program
 that you don't trust, pass `max_words`, which covers its memory and scoreboard, and limit its cycles

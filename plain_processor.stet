@@ -16,6 +16,8 @@ pub spec data PlainProcessor {
   choices: List<PlainChoice> = [],  // Oldest first.
   scoreboard: List<Int>,
   cycles: Int = 0,
+  solution_count: Int = 0,
+  latest_solution: PlainSolution? = none,
 }
   where code.size <= u32.max_value(),
     choices.size == memory.snapshots.size,
@@ -23,6 +25,8 @@ pub spec data PlainProcessor {
 
 pub spec data PlainChoice { registers: List<Int>, resume_at: Size, alternatives: Alternatives }
   where are_registers(registers)
+
+pub spec data PlainSolution { words: List<Int>, registers: List<Int>, cycles: Int, peak_trail: Int }
 
 spec fn are_registers(values: [Int]) -> Bool {
   values.size == 16 and every value in values { Int.min_value() <= value <= Int.max_value() }
@@ -131,7 +135,18 @@ pub spec fn PlainProcessor.execute(self) -> PlainProcessor {
     :if_at_least => if a >= x { jumped } else { next }
     :call => jumped.set(destination, next.pc)
     :jump_back => PlainProcessor { ..next, pc: a }
-    :yield => PlainProcessor { ..self, state: :failing, cycles: next.cycles + a }
+    :yield => PlainProcessor {
+      ..self,
+      state: :failing,
+      cycles: next.cycles + a,
+      solution_count: @solution_count + 1,
+      latest_solution: PlainSolution {
+        words: @memory.words[address..address + a],
+        registers: @registers,
+        cycles: next.cycles + a,
+        peak_trail: @memory.peak_trail,
+      },
+    }
     :choose => next.open_choice(target, :one)
     :pick if b < x => next.open_choice(next.pc, :values(destination, b + 1, x)).set(destination, b)
     // A failure's cycle is counted when it returns to a choice.

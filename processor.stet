@@ -4,7 +4,7 @@ import system
 import ./isa { Instruction, Register, register_count }
 import ./memory { Depth, Memory }
 import ./plain_memory { PlainMemory }
-import ./plain_processor { PlainChoice, PlainProcessor, Run }
+import ./plain_processor { PlainChoice, PlainProcessor, PlainSolution, Run }
 
 pub type Registers = [Int; register_count]
 
@@ -65,10 +65,12 @@ pub type Processor {
   choices: List<Choice> = [],  // Oldest first.
   pub readonly scoreboard: List<Int>,
   pub readonly cycles: Int = 0,
+  pub readonly solution_count: Int = 0,
+  pub readonly latest_solution: Solution? = none,  // Just as it was handed over.
 }
   // The processor and its memory have the same choices open.
   claim @choices.size == @ordinary.depth()
-  claim @cycles >= 0 and @code.size <= u32.max_value()
+  claim 0 <= @solution_count <= @cycles and @code.size <= u32.max_value()
 
 // The processor without a trail that this one stands for.
 internal spec fn Processor.plain(self) -> PlainProcessor {
@@ -85,7 +87,16 @@ internal spec fn Processor.plain(self) -> PlainProcessor {
     }),
     scoreboard: @scoreboard,
     cycles: @cycles,
+    solution_count: @solution_count,
+    latest_solution: plain_solution(@latest_solution),
   }
+}
+
+spec fn plain_solution(solution: Solution?) -> PlainSolution? {
+  opaque
+
+  Solution { words, registers, cycles, peak_trail } = try solution
+  PlainSolution { words, registers, cycles, peak_trail }
 }
 
 // `failing` is between a failure or a solution and the return to a choice.
@@ -168,6 +179,7 @@ spec fn is_solution_of(run: Run, solution: Solution) -> Bool {
     and solution.registers == run.after.registers
     and solution.cycles == run.after.cycles
     and solution.peak_trail == run.after.memory.peak_trail
+    and run.after.latest_solution == plain_solution(solution)
 }
 
 spec fn is_fault_of(run: Run, fault: Fault) -> Bool {
@@ -408,12 +420,20 @@ fn Processor.solution(edit self, start: Size, end: Size) -> Solution {
 
   @state = :failing
   @cycles = add_cycles(@cycles, 1 + (end - start))
-  Solution {
-    words: @ordinary.words[start..end],
-    registers: @registers,
-    cycles: @cycles,
-    peak_trail: @peak_trail(),
+  @solution_count += 1
+
+  // It's overwritten in place, since a new list each time slows a search that yields often.
+  words = @ordinary.words[start..end]
+  (registers, cycles, peak_trail) = (@registers, @cycles, @peak_trail())
+  if edit @latest_solution is some(latest) {
+    latest.words.clear()
+    latest.words.extend(words)
+    (latest.registers, latest.cycles, latest.peak_trail) = (registers, cycles, peak_trail)
+  } else {
+    @latest_solution = Solution { words, registers, cycles, peak_trail }
   }
+
+  Solution { words, registers, cycles, peak_trail }
 }
 
 fn Processor.yield_range(self, start: Int, count: Int) -> (Size, Size) fails Cause {

@@ -169,6 +169,19 @@ pub proof fn scoreboard_is_kept(now: PlainProcessor) {
   claim is_at(now, :store_score) or now.step().scoreboard == now.scoreboard
 }
 
+// Each yield is counted, and becomes the latest solution. No failure or fault alters either.
+pub proof fn latest_solution_is_kept(now: PlainProcessor) {
+  spec next = now.step()
+
+  claim if now.yielded() is some(words) {
+    next.solution_count == now.solution_count + 1
+      and next.latest_solution is some(latest)
+      and latest.words == words
+  } else {
+    next.solution_count == now.solution_count and next.latest_solution == now.latest_solution
+  }
+}
+
 // A search only ends by a failure with no choice open, and only `fail`, `pick` and `yield` start a
 // failure. A fault changes nothing, so it can't pass for a search with no solutions.
 pub proof fn search_never_ends_early(now: PlainProcessor) {

@@ -38,6 +38,13 @@ const long_trail = """
          yield r0, [0]
   """
 
+const solutions_only = """
+  .memory cells 8
+  set r2, 8
+  pick r1, r0, 10000000
+  yield r2, [cells]
+  """
+
 fn time(name: Str, source: Str, input: [Int] = []) {
   bytes = assemble(source)
   var best = 1h, cycles = 0, solutions = 0
@@ -61,4 +68,5 @@ fn main() {
   time("arithmetic", arithmetic)
   time("commits", commits)
   time("long trail", long_trail)
+  time("solutions", solutions_only)
 }

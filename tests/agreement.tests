@@ -19,6 +19,8 @@ fn compare(bytes: [u8], input: [Int], rounds: Int, max_budget: Int, edit rng: ra
     expect processor.scoreboard == model.scoreboard and processor.depth() == model.choices.size
     expect processor.cycles == model.cycles and processor.trail_size() == model.trail_size()
     expect processor.peak_trail() == model.peak_trail
+    expect processor.solution_count == model.solutions.size
+    expect processor.latest_solution == model.solutions.last()
     if actual is :fault(_) | :outcome(:exhausted) { return }
   }
 }

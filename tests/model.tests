@@ -60,6 +60,7 @@ pub data Model {
   is_exhausted: Bool = false,
   cycles: Int = 0,
   peak_trail: Int = 0,
+  solutions: List<Solution> = [],
 }
 
 pub fn Model.new(bytes: [u8], input: [Int]) -> Model {
@@ -76,12 +77,9 @@ pub fn Model.run(edit self, max_cycles: Int) -> Outcome {
     if @must_fail {
       @return_to_choice()
     } else if @step() is some(words) {
-      return :solution(Solution {
-        words,
-        registers: @registers,
-        cycles: @cycles,
-        peak_trail: @peak_trail,
-      })
+      solution = Solution { words, registers: @registers, cycles: @cycles, peak_trail: @peak_trail }
+      @solutions.push(solution)
+      return :solution(solution)
     }
   }
 

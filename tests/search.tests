@@ -145,6 +145,33 @@ test "what was written under a committed choice is kept, until an older choice u
   expect found.all(solution => solution.peak_trail == 3)
 }
 
+test "the latest solution outlasts a failure, a fault and the end of the search" {
+  for ending in ["fail", "div r1, r1, 0"] {
+    var processor = load("""
+      .memory cells 2
+           choose end
+           pick r1, r0, 2
+           store r1, [1]
+           sub r2, r0, r1 - 2
+           yield r2, [r1]
+      end: {ending}
+      """)
+
+    expect processor.solution_count == 0 and processor.latest_solution is none
+    first = processor.next() else panic("no solution")
+    expect processor.run(1) is :paused
+    expect processor.solution_count == 1 and processor.latest_solution == first
+
+    second = processor.next() else panic("too few solutions")
+    expect first.words == [0, 0] and second.words == [1]
+    for _ in 0..2 {
+      has_faulted = (processor.next() is not none) catch _ { true }
+      expect has_faulted == (ending != "fail") and processor.memory() == [0, 0]
+      expect processor.solution_count == 2 and processor.latest_solution == second
+    }
+  }
+}
+
 test "a program that never ends pauses when its cycles are spent" {
   var processor = load("again: choose again\njump again")
   expect processor.run(0) is :paused and processor.run(-1) is :paused and processor.cycles == 0
