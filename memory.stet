@@ -200,3 +200,56 @@ pub fn Memory.commit_to(edit self, depth: Depth) -> Size {
   @snapshots = proof_only(committed(@snapshots, depth))
   end - start
 }
+
+// A trail as a save holds it. The stamps are left out, so a forger can't make them lie.
+pub data SavedTrail { starts: List<Int>, addresses: List<Int>, values: List<Int>, peak: Int }
+
+pub fn Memory.saved_trail(self) -> SavedTrail {
+  SavedTrail {
+    starts: @starts.map(start => Int(start)),
+    addresses: @trail.map(entry => Int(entry.address)),
+    values: @trail.map(entry => entry.value),
+    peak: @peak_trail,
+  }
+}
+
+// Puts a memory together again. Returns none if no writes could have left this trail.
+pub fn Memory.resume(take words: List<Int>, saved: SavedTrail) -> Memory? {
+  require words.size <= u32.max_value()
+
+  size = saved.addresses.size
+  peak_trail = try Size.of(saved.peak)
+  if saved.values.size != size or peak_trail < size { return none }
+  if saved.starts.size > Depth.max_value() or (saved.starts.first() else size) != 0 { return none }
+
+  var stamps = List.filled(words.size, Depth(0)), trail = List<Entry>(), starts = List<Size>()
+  for older, start in saved.starts {
+    end = saved.starts.get(older + 1) else size
+    if not (0 <= start <= end <= size) { return none }
+    starts.push(start)
+    (addresses, values) = (saved.addresses[start..end], saved.values[start..end])
+    if not add_stretch(edit trail, edit stamps, Depth(older + 1), addresses, values) { return none }
+  }
+
+  Memory { words, stamps, trail, starts, peak_trail }
+}
+
+// Trails some words for choice number `depth`. Returns false if one isn't in memory, or comes
+// twice.
+fn add_stretch(
+  edit trail: List<Entry>,
+  edit stamps: [Depth],
+  depth: Depth,
+  addresses: [Int],
+  values: [Int],
+) -> Bool {
+  require addresses.size == values.size, stamps.size <= u32.max_value()
+
+  for at, address in addresses {
+    if not (0 <= address < stamps.size) or stamps[address] == depth { return false }
+    trail.push(Entry { value: values[at], address: u32(address), stamp: stamps[address] })
+    stamps[address] = depth
+  }
+
+  true
+}

@@ -72,6 +72,12 @@ test "it agrees with a copy of memory for each choice" (steps: List<Step>) {
     expect memory.words == words and memory.depth() == snapshots.size
     expect memory.trail_size() == snapshots.sum(snapshot => snapshot.written.size)
     expect memory.peak_trail == peak
+
+    // Resuming gives back all of it, including the stamps.
+    resumed = Memory.resume(memory.words, memory.saved_trail()) else panic("it was refused")
+    expect resumed.words == words and resumed.stamps == memory.stamps
+    expect resumed.trail == memory.trail and resumed.starts == memory.starts
+    expect resumed.peak_trail == peak
   }
 
   // Every choice that's left can still be returned to.
@@ -79,4 +85,25 @@ test "it agrees with a copy of memory for each choice" (steps: List<Step>) {
     expect memory.restore_and_close() == snapshot.written.size
     expect memory.words == snapshot.words and memory.depth() == depth
   }
+}
+
+fn can_resume(starts: [Int], addresses: [Int], peak: Int = 9) -> Bool {
+  Memory.resume([7, 8], SavedTrail { starts, addresses, values: addresses, peak }) is not none
+}
+
+test "a trail that no writes could have left is refused" {
+  expect can_resume([], []) and can_resume([0, 0, 2, 3], [0, 1, 0], peak: 3)
+
+  // An entry belongs to no choice, or the stretches are out of order or run past the end.
+  for starts in [List<Int>(), [1], [-1], [0, -1], [0, 2, 1], [0, 3], [0, Int.max_value()]] {
+    expect not can_resume(starts, [0, 1])
+  }
+
+  // A word is outside memory, or is trailed twice for one choice.
+  for address in [-1, 2, 1 << 32, 0] { expect not can_resume([0], [0, 1, address]) }
+  for address in [-1, 2, 1 << 32] { expect not can_resume([0], [address]) }
+  expect not can_resume([0, 1], [0, 0, 0])
+
+  for peak in [-1, 1, Int.max_value()] { expect not can_resume([0], [0, 1], peak) }
+  expect Memory.resume([7], SavedTrail { starts: [0], addresses: [0], values: [], peak: 1 }) is none
 }
