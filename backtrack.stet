@@ -9,6 +9,7 @@ must only panic explicitly
 
 import ./assembler
 import ./counts
+import ./envelope
 import ./isa
 import ./processor
 
@@ -21,6 +22,7 @@ pub type Problem = assembler.Problem
 pub type MemoryKind = counts.MemoryKind
 pub type Malformed = isa.Malformed
 pub type DoesNotFit = processor.DoesNotFit
+pub type BadSave = envelope.BadSave
 pub type Fault = processor.Fault
 pub type Cause = processor.Cause
 

@@ -19,6 +19,7 @@ pub type BadSave =
   | other_version(u32)
   | damaged
   | impossible  // It shows no damage, but no processor would have saved it.
+  | too_many_cycles
 
 pub BadSave is Shown {
   fn text(self) -> Text {
@@ -27,6 +28,7 @@ pub BadSave is Shown {
       :other_version(found) => "the save is of version {found}, and only {version} can be resumed"
       :damaged => "the save is damaged"
       :impossible => "the save holds a state that no search can reach"
+      :too_many_cycles => "the save's cycle count is 2^62 or more"
     }
   }
 }

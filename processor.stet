@@ -1,8 +1,11 @@
 // Runs a program, and stops at each solution.
 
+part saving
+
 import system
-import ./isa { Instruction, Register, register_count }
-import ./memory { Depth, Memory }
+import ./envelope { BadSave, Reader, Writer }
+import ./isa { Instruction, Program, Register, register_count }
+import ./memory { Depth, Memory, SavedTrail }
 import ./plain_memory { PlainMemory }
 import ./plain_processor { PlainChoice, PlainProcessor, PlainSolution, Run }
 
@@ -70,7 +73,8 @@ pub type Processor {
 }
   // The processor and its memory have the same choices open.
   claim @choices.size == @ordinary.depth()
-  claim 0 <= @solution_count <= @cycles and @code.size <= u32.max_value()
+  claim 0 <= @solution_count <= @cycles
+  claim @code.size <= u32.max_value() and @scoreboard.size <= u32.max_value()
 
 // The processor without a trail that this one stands for.
 internal spec fn Processor.plain(self) -> PlainProcessor {
@@ -99,7 +103,8 @@ spec fn plain_solution(solution: Solution?) -> PlainSolution? {
   PlainSolution { words, registers, cycles, peak_trail }
 }
 
-// `failing` is between a failure or a solution and the return to a choice.
+// `failing` is between a failure or a solution and the return to a choice. A save holds a state's
+// position here, so the order is part of its format.
 pub type State = running | failing | exhausted
 
 // Registers are few and written all the time, so a choice copies them instead of trailing them.
@@ -136,8 +141,7 @@ pub fn Processor.new(
   claim terminates
 
   program = isa.decode(bytes)
-  words = Int(program.memory_size) + program.scoreboard_size
-  if words > max_words { fail DoesNotFit.memory(words, max_words) }
+  check_size(program, max_words)
   if input.size > program.memory_size { fail DoesNotFit.input(input.size, program.memory_size) }
 
   Processor {
@@ -145,6 +149,11 @@ pub fn Processor.new(
     ordinary: Memory(program.memory_size, input),
     scoreboard: List.filled(program.scoreboard_size, 0),
   }
+}
+
+fn check_size(program: Program, max_words: Size) fails DoesNotFit {
+  words = Int(program.memory_size) + program.scoreboard_size
+  if words > max_words { fail :memory(words, max_words) }
 }
 
 pub fn Processor.memory(self) -> [Int] {

@@ -48,6 +48,49 @@ test "the roster takes 12 solutions and 11,472 cycles on the demo's costs" {
   expect found.size == 12 and found.last() == 15 and processor.cycles == 11_472
 }
 
+test "a roster that's resumed has its best so far, and goes on to the cheapest" {
+  var processor = Processor(assemble(roster), costs.flat_map(night => copy night[..]))
+  expect processor.solution_count == 0 and processor.latest_solution is none
+  for _ in 0..5 { expect processor.next() is not none }
+  expect processor.run(100) is :paused
+
+  processor = Processor.resume(processor.save())
+  expect processor.solution_count == 5 and processor.scoreboard == [33]
+  fifth = processor.latest_solution else panic("no latest solution")
+  expect fifth.words == [0, 1, 0, 2, 3, 2, 3] and fifth.registers[2] == 33
+  expect fifth.cycles == 560 and fifth.peak_trail == 14
+
+  var found = List<Int>()
+  while processor.next() is some(solution) { found.push(solution.registers[2]) }
+  expect found == [32, 27, 25, 20, 19, 16, 15] and processor.cycles == 11_472
+
+  processor = Processor.resume(processor.save())
+  expect processor.next() is none and processor.cycles == 11_472 and processor.solution_count == 12
+  last = processor.latest_solution else panic("no latest solution")
+  expect last.words == [1, 3, 1, 0, 2, 3, 0] and last.cycles == 7_923
+}
+
+test "eight queens can be saved and resumed after every step" {
+  set_time_limit(120s)
+
+  var unpaused = Processor(assemble(queens), [8])
+  var processor = copy unpaused, found = List<backtrack.Solution>()
+  loop {
+    outcome = processor.run(1)
+    processor = Processor.resume(processor.save())
+    match outcome {
+      :solution(solution) => found.push(solution)
+      :paused => {}
+      :exhausted => break
+    }
+  }
+
+  expect found.size == 92 and found[0].cycles == 5_685
+  expect processor.cycles == 100_015 and processor.peak_trail() == 32
+  for solution in found { expect unpaused.next() == solution }
+  expect unpaused.next() is none and processor.save() == unpaused.save()
+}
+
 test "the roster is refused if it keeps its best cost with a plain store" {
   _ = assemble(roster.replace("store_score r2, [best]", "store r2, [best]")) catch error {
     expect "{error}"
