@@ -52,6 +52,30 @@ fn long_trail() -> Bool {
   solution.peak_trail == input.size and processor.memory() == input
 }
 
+// Saves a million open choices, each with an entry on the trail, and resumes them.
+fn large_save() -> Bool {
+  var processor = Processor(assemble("""
+    .memory x 1000
+    again: add r1, r1, 1
+           choose out
+           store r1, [x]
+           blt r1, 1000000, again
+           yield r0, [x]
+    out:   fail
+    """))
+
+  solution = processor.next() else return false
+  bytes = processor.save()
+  processor = Processor.resume(bytes, max_words: 1000)
+  solution.cycles == 5_000_001
+    and bytes.size <= 184_008_624
+    and processor.depth() == 1_000_000
+    and processor.trail_size() == 1_000_000
+    and processor.next() is none
+    and processor.cycles == 7_000_002
+    and processor.memory() == List.filled(1000, 0)
+}
+
 // Assembles and runs 300,000 instructions, as a generator of programs might write.
 fn long_program() -> Bool {
   var source = ""
@@ -90,6 +114,7 @@ fn main() {
   if Processor(assemble(queens), [12]).count() != 14_200 { fail WrongAnswer { search: "queens" } }
   if not deep_choices() { fail WrongAnswer { search: "deep_choices" } }
   if not long_trail() { fail WrongAnswer { search: "long_trail" } }
+  if not large_save() { fail WrongAnswer { search: "large_save" } }
   if not long_program() { fail WrongAnswer { search: "long_program" } }
   if not large_count() { fail WrongAnswer { search: "large_count" } }
   if not excessive_count() { fail WrongAnswer { search: "excessive_count" } }

@@ -1,5 +1,5 @@
 // A plain processor with no trail: each choice has a whole copy of the registers and memory. It
-// reads the program's bytes itself, and shares no code with the real one.
+// reads a program's or a save's bytes itself, and shares no code with the real one.
 
 import backtrack { Cause, Fault, Outcome, Solution }
 
@@ -47,7 +47,7 @@ type Choice {
   written: Set<Int> = Set(),  // The addresses that a trail would hold for this choice.
 }
 
-type Pick { register: Int, value: Int, end: Int }
+type Pick { register: Int, next: Int, end: Int }
 
 pub data Model {
   code: List<u8>,
@@ -60,13 +60,60 @@ pub data Model {
   is_exhausted: Bool = false,
   cycles: Int = 0,
   peak_trail: Int = 0,
-  solutions: List<Solution> = [],
+  solution_count: Int = 0,
+  latest_solution: Solution? = none,
 }
 
 pub fn Model.new(bytes: [u8], input: [Int]) -> Model {
   var memory = copy input
   memory.grow_to(bytes.load_le32(4), 0)
   Model { code: bytes[16..], memory, scoreboard: List.filled(bytes.load_le32(8), 0) }
+}
+
+// Reads a save by README.md's format, and checks nothing.
+pub fn Model.resume(save: [u8]) -> Model {
+  program = save[24..24 + Int(save.load_le64(16))]
+  var model = Model(program, [])
+  var rest = save[24 + program.size..save.size - 8].load_le64s(bits => Int.wrap(bits))
+  [cycles, solution_count, state, pc] = front(edit rest, 4) else panic("too few words")
+  (model.cycles, model.solution_count, model.pc) = (cycles, solution_count, pc)
+  (model.must_fail, model.is_exhausted) = (state == 1, state == 2)
+  model.registers = front_registers(edit rest)
+  model.scoreboard = front(edit rest, model.scoreboard.size)
+  model.memory = front(edit rest, model.memory.size)
+
+  [depth, entries, peak] = front(edit rest, 3) else panic("too few words")
+  model.peak_trail = peak
+  starts = front(edit rest, depth) + [entries]
+  addresses = front(edit rest, entries)
+  values = front(edit rest, entries)
+  for level in 0..depth {
+    var memory = copy model.memory
+    for at in reverse starts[level]..entries { memory[addresses[at]] = values[at] }
+    registers = front_registers(edit rest)
+    [resume_at, register, next, end] = front(edit rest, 4) else panic("too few words")
+    pick: Pick? = if register == 0 { none } else { Pick { register, next, end } }
+    written = Set.of(addresses[starts[level]..starts[level + 1]])
+    model.choices.push(Choice { registers, memory, resume_at, pick, written })
+  }
+
+  if front(edit rest, min(rest.size, 3)) is [found_at, peak_trail, _] {
+    registers = front_registers(edit rest)
+    model.latest_solution = Solution { words: rest, registers, cycles: found_at, peak_trail }
+  }
+
+  model
+}
+
+fn front(edit words: List<Int>, count: Int) -> List<Int> {
+  rest = words.split_off(count)
+  replace(edit words, rest)
+}
+
+fn front_registers(edit words: List<Int>) -> [Int; 16] {
+  var registers = [0; 16]
+  registers.copy_from(front(edit words, 16))
+  registers
 }
 
 pub fn Model.trail_size(self) -> Int { @choices.sum(choice => choice.written.size) }
@@ -78,7 +125,7 @@ pub fn Model.run(edit self, max_cycles: Int) -> Outcome {
       @return_to_choice()
     } else if @step() is some(words) {
       solution = Solution { words, registers: @registers, cycles: @cycles, peak_trail: @peak_trail }
-      @solutions.push(solution)
+      (@solution_count, @latest_solution) = (@solution_count + 1, solution)
       return :solution(solution)
     }
   }
@@ -95,17 +142,18 @@ fn Model.return_to_choice(edit self) {
 
   @cycles += choice.written.size
   (@registers, @memory, @pc) = (choice.registers, choice.memory, choice.resume_at)
-  if choice.pick is some(last) {
-    if last.value + 1 == last.end { return }
-    @try_value(Pick { ..last, value: last.value + 1 })
+  if choice.pick is some(pick) {
+    if pick.next >= pick.end { return }
+    @try_value(pick)
   }
 
   @must_fail = false
 }
 
 fn Model.try_value(edit self, pick: Pick) {
-  @choices.push(Choice { registers: @registers, memory: @memory, resume_at: @pc, pick })
-  @registers[pick.register] = pick.value
+  rest = Pick { ..pick, next: pick.next + 1 }
+  @choices.push(Choice { registers: @registers, memory: @memory, resume_at: @pc, pick: rest })
+  @registers[pick.register] = pick.next
 }
 
 // Returns the words of a yield.
@@ -166,7 +214,7 @@ fn Model.step(edit self) -> List<Int>? {
       resume_at: target,
       pick: none,
     })
-    :pick => @try_value(Pick { register: a, value: rb, end: x })
+    :pick => @try_value(Pick { register: a, next: rb, end: x })
     :commit | :commit_to => @commit_to(depth)
     :mark => @registers[a] = @choices.size
     else => @registers[a] = arithmetic(opcode, rb, x)
