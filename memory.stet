@@ -5,10 +5,11 @@
 // with the newest choice that has its old value, so a write needs one comparison to know whether to
 // trail it. With no choice open, the depth and every stamp are 0, and nothing is trailed.
 
-part proofs/memory
+part proofs/memory, proofs/saved_trail
 
 import ./plain_memory {
-  PlainMemory, Snapshot, committed, is_first_write, trail_size, with_write, with_writes,
+  PlainMemory, Snapshot, addresses_of, committed, is_first_write, starts_of, trail_size, values_of,
+  with_write, with_writes,
 }
 
 // A number of open choices. A processor would need over 600 GB to outgrow it.
@@ -204,7 +205,17 @@ pub fn Memory.commit_to(edit self, depth: Depth) -> Size {
 // A trail as a save holds it. The stamps are left out, so a forger can't make them lie.
 pub data SavedTrail { starts: List<Int>, addresses: List<Int>, values: List<Int>, peak: Int }
 
+pub spec fn is_trail_of(saved: SavedTrail, memory: PlainMemory) -> Bool {
+  saved.starts == starts_of(memory.snapshots)
+    and saved.addresses == addresses_of(memory.snapshots)
+    and saved.values == values_of(memory.snapshots)
+    and saved.peak == memory.peak_trail
+}
+
 pub fn Memory.saved_trail(self) -> SavedTrail {
+  claim is_trail_of(result, @plain())
+
+  proof trail_is_listed(@trail, @starts, @snapshots)
   SavedTrail {
     starts: @starts.map(start => Int(start)),
     addresses: @trail.map(entry => Int(entry.address)),
@@ -217,21 +228,56 @@ pub fn Memory.saved_trail(self) -> SavedTrail {
 pub fn Memory.resume(take words: List<Int>, saved: SavedTrail) -> Memory? {
   require words.size <= u32.max_value()
 
+  // It gives back any memory that was saved. Whatever else it gives also keeps Memory's claims.
+  claim every memory: Memory {
+    if memory.words == words and is_trail_of(saved, memory.plain()) {
+      result is some(resumed) and resumed.plain() == memory.plain()
+    }
+  } by {
+    memory_is_possible(memory, saved)
+    if result is some(resumed) { saved_trail_is_enough(memory, resumed, saved) }
+  }
+
+  claim if result is some(resumed) {
+    resumed.words == words and is_trail_of(saved, resumed.plain())
+  }
+
+  claim (result is not none) == is_possible(saved, words.size)
+
   size = saved.addresses.size
   peak_trail = try Size.of(saved.peak)
   if saved.values.size != size or peak_trail < size { return none }
   if saved.starts.size > Depth.max_value() or (saved.starts.first() else size) != 0 { return none }
 
   var stamps = List.filled(words.size, Depth(0)), trail = List<Entry>(), starts = List<Size>()
+  spec var snapshots: [Snapshot] = []
   for older, start in saved.starts {
+    invariant trail.size == start_at(saved, older) and starts == saved.starts[..older]
+    invariant addresses_of(snapshots) == saved.addresses[..trail.size]
+    invariant values_of(snapshots) == saved.values[..trail.size]
+    invariant is_trail(trail, starts, snapshots) and snapshots.size == older
+    invariant lists_every_change(snapshots, undone(words, saved, trail.size))
+    invariant every address in 0..stamps.size { stamps[address] == stamp_of(snapshots, address) }
+    invariant every level in 0..older { has_stretch(saved, level, words.size) }
+
     end = saved.starts.get(older + 1) else size
     if not (0 <= start <= end <= size) { return none }
+    spec before = trail
+    spec starts_before = starts
     starts.push(start)
     (addresses, values) = (saved.addresses[start..end], saved.values[start..end])
     if not add_stretch(edit trail, edit stamps, Depth(older + 1), addresses, values) { return none }
+    spec newest = Snapshot { words: undone(words, saved, start), written: addresses }
+    proof undoing_stretch(words, saved, start, end)
+    prove trail[..start] == before and starts[..older] == starts_before
+    prove (snapshots + [newest])[..older] == snapshots
+    prove is_stretch(trail[start..], snapshots + [newest])
+    prove newest.written.map(address => newest.words.get(address) else 0) == values
+    spec snapshots = snapshots + [newest]
   }
 
-  Memory { words, stamps, trail, starts, peak_trail }
+  proof trail_is_listed(trail, starts, snapshots)
+  Memory { words, stamps, trail, starts, peak_trail, snapshots: proof_only(snapshots) }
 }
 
 // Trails some words for choice number `depth`. Returns false if one isn't in memory, or comes
@@ -244,8 +290,41 @@ fn add_stretch(
   values: [Int],
 ) -> Bool {
   require addresses.size == values.size, stamps.size <= u32.max_value()
+  proved require every stamp in stamps { stamp < depth }
+
+  claim result == are_distinct_addresses(addresses, stamps.size)
+  claim if result {
+    trail.size == old trail.size + addresses.size and trail[..old trail.size] == old trail
+  }
+
+  claim if result {
+    every at, address in addresses {
+      trail[old trail.size + at]
+        == Entry { value: values[at], address: u32(address), stamp: (old stamps)[address] }
+    }
+  }
+
+  claim if result {
+    every address in 0..stamps.size {
+      stamps[address] == if addresses.has(address) { depth } else { (old stamps)[address] }
+    }
+  }
 
   for at, address in addresses {
+    invariant are_distinct_addresses(addresses[..at], stamps.size)
+    invariant trail.size == old trail.size + at and trail[..old trail.size] == old trail
+    invariant every done in 0..at {
+      trail[old trail.size + done] == Entry {
+        value: values[done],
+        address: u32(addresses[done]),
+        stamp: (old stamps)[addresses[done]],
+      }
+    }
+
+    invariant every word in 0..stamps.size {
+      stamps[word] == if addresses[..at].has(word) { depth } else { (old stamps)[word] }
+    }
+
     if not (0 <= address < stamps.size) or stamps[address] == depth { return false }
     trail.push(Entry { value: values[at], address: u32(address), stamp: stamps[address] })
     stamps[address] = depth

@@ -80,3 +80,26 @@ pub spec fn committed(snapshots: [Snapshot], depth: Int) -> [Snapshot] {
   newest = snapshots[snapshots.size - 1]
   with_writes(committed(snapshots[..snapshots.size - 1], depth), newest.written)
 }
+
+// What a save holds of the snapshots: where each one's entries start, and then the address and the
+// old value of each entry.
+pub spec fn starts_of(snapshots: [Snapshot]) -> [Int] {
+  claim result.size == snapshots.size
+
+  if snapshots.size == 0 { return [] }
+  older = snapshots[..snapshots.size - 1]
+  starts_of(older) + [addresses_of(older).size]
+}
+
+pub spec fn addresses_of(snapshots: [Snapshot]) -> [Int] {
+  newest = snapshots.last() else return []
+  addresses_of(snapshots[..snapshots.size - 1]) + newest.written
+}
+
+pub spec fn values_of(snapshots: [Snapshot]) -> [Int] {
+  claim result.size == addresses_of(snapshots).size
+
+  newest = snapshots.last() else return []
+  values_of(snapshots[..snapshots.size - 1])
+    + newest.written.map(address => newest.words.get(address) else 0)
+}
