@@ -33,9 +33,84 @@ pub BadSave is Shown {
   }
 }
 
+// Whether some bytes have the mark, the version, and their own size and checksum.
+pub spec fn is_intact(bytes: [u8]) -> Bool {
+  bytes.size >= 32
+    and bytes.starts_with("BTSV")
+    and bytes.load_le32(4) == 1
+    and bytes.load_le64(8) == bytes.size
+    and bytes.load_le64(bytes.size - 8) == crc.crc64_of(0, bytes[..bytes.size - 8])
+}
+
+// Whether some bytes are an envelope that holds this program and these words.
+pub spec fn holds(bytes: [u8], program: [u8], words: [Int]) -> Bool {
+  is_intact(bytes)
+    and bytes.load_le64(16) == program.size
+    and bytes.size == 32 + program.size + 8 * words.size
+    and bytes[24..24 + program.size] == program
+    and words_in(bytes[24 + program.size..bytes.size - 8]) == words
+}
+
+spec fn words_in(bytes: [u8]) -> [Int] {
+  claim result.size == bytes.size / 8
+  claim every at in 0..result.size { result[at] == Int.wrap(bytes.load_le64(8 * at)) }
+
+  range_list(0, bytes.size / 8).map(at => Int.wrap(bytes.le64(8 * at) else 0))
+}
+
+// A save isn't intact once it's cut short, lengthened or changed in any one byte.
+pub proof fn damage_shows(bytes: [u8], at: Int, byte: u8, more: [u8]) {
+  require is_intact(bytes), 0 <= at < bytes.size
+
+  claim not is_intact(bytes[..at])
+  claim more.size == 0 or not is_intact(bytes + more)
+  claim byte == bytes[at] or not is_intact(bytes.with_item_at(at, byte))
+
+  end = bytes.size - 8
+  changed = bytes.with_item_at(at, byte)
+  if at < end {
+    crc.crc64_shows_change(0, bytes[..end], at, byte)
+    prove changed[..end] == bytes[..end].with_item_at(at, byte)
+  } else {
+    prove changed[..end] == bytes[..end]
+  }
+
+  loads_same(bytes, end, changed, end)
+}
+
+// Only one envelope holds a given program and words.
+pub proof fn has_one_form(one: [u8], other: [u8], program: [u8], words: [Int]) {
+  require holds(one, program, words), holds(other, program, words)
+
+  claim one == other
+
+  (start, end) = (24 + program.size, one.size - 8)
+  loads_same(one, 8, other, 8)
+  loads_same(one, 16, other, 16)
+  prove one[..start] == other[..start]
+  prove every at in start..end { one[at] == other[at] } by {
+    word = (at - start) / 8
+    prove words_in(one[start..end])[word] == words_in(other[start..end])[word]
+    loads_same(one[start..end], 8 * word, other[start..end], 8 * word)
+  }
+
+  prove one[..end] == other[..end]
+  loads_same(one, end, other, end)
+}
+
 pub type Writer { bytes: List<u8> } where bytes.size >= header_size
+  claim @bytes.starts_with("BTSV") and @bytes.load_le32(4) == 1
+  claim words_start(@bytes) <= @bytes.size and (@bytes.size - words_start(@bytes)) % 8 == 0
+
+spec fn words_start(bytes: [u8]) -> Int { 24 + Int(bytes.le64(16) else 0) }
+
+pub spec fn Writer.program(self) -> [u8] { @bytes[24..words_start(@bytes)] }
+
+pub spec fn Writer.words(self) -> [Int] { words_in(@bytes[words_start(@bytes)..]) }
 
 pub fn Writer.new(program: [u8]) -> Writer {
+  claim result.program() == program and result.words() == []
+
   var bytes = copy mark.bytes
   bytes.put_le32(version)
   bytes.put_le64(0)  // The whole size isn't known until `finish`.
@@ -45,10 +120,21 @@ pub fn Writer.new(program: [u8]) -> Writer {
 }
 
 pub fn Writer.put(edit self, words: [Int]) {
-  for word in words { @bytes.put_le64(u64.wrap(word)) }
+  claim @program() == (old self).program() and @words() == (old self).words() + words
+
+  for done, word in words {
+    invariant @bytes.size == old @bytes.size + 8 * done and @bytes[..old @bytes.size] == old @bytes
+    invariant every at in 0..done {
+      Int.wrap(@bytes.load_le64(old @bytes.size + 8 * at)) == words[at]
+    }
+
+    @bytes.put_le64(u64.wrap(word))
+  }
 }
 
 pub fn Writer.finish(take self) -> List<u8> {
+  claim holds(result, (old self).program(), (old self).words())
+
   var bytes = take @bytes
   bytes.store_le64(8, u64(bytes.size + checksum_size))
   bytes.put_le64(crc.crc64(0, bytes))
@@ -57,8 +143,17 @@ pub fn Writer.finish(take self) -> List<u8> {
 
 pub type Reader { pub readonly program: [u8], unread: [u8] }
 
+// The words that haven't been read.
+pub spec fn Reader.rest(self) -> [Int] { words_in(@unread) }
+
 // Checks all of the bytes for damage before any are read.
 pub fn Reader.new(bytes: [u8]) -> Reader fails BadSave {
+  claim if succeeds { holds(bytes, result.program, result.rest()) }
+  claim succeeds
+    == (is_intact(bytes)
+      and 32 + bytes.load_le64(16) <= bytes.size
+      and (bytes.size - bytes.load_le64(16)) % 8 == 0)
+
   if not bytes.starts_with(mark) { fail :not_a_save }
   found = bytes.le32(4) else fail :damaged
   if found != version { fail :other_version(found) }
@@ -73,9 +168,18 @@ pub fn Reader.new(bytes: [u8]) -> Reader fails BadSave {
   Reader { program: contents[..program_size], unread: contents[program_size..] }
 }
 
-pub fn Reader.is_at_end(self) -> Bool { @unread.size < 8 }
+pub fn Reader.is_at_end(self) -> Bool {
+  claim result == (@rest().size == 0)
+
+  @unread.size < 8
+}
 
 pub fn Reader.word(edit self) -> Int fails BadSave {
+  claim succeeds == ((old self).rest().size > 0)
+  claim if succeeds {
+    result == (old self).rest()[0] and @rest() == (old self).rest()[1..]
+  }
+
   if @is_at_end() { fail :impossible }
   word = Int.wrap(@unread.load_le64(0))
   @unread = @unread[8..]
@@ -84,6 +188,11 @@ pub fn Reader.word(edit self) -> Int fails BadSave {
 
 // The count may be forged, so nothing is allocated unless the words are there.
 pub fn Reader.words(edit self, count: Int) -> List<Int> fails BadSave {
+  claim succeeds == (0 <= count <= (old self).rest().size)
+  claim if succeeds {
+    result == (old self).rest()[..count] and @rest() == (old self).rest()[count..]
+  }
+
   if not (0 <= count <= @unread.size / 8) { fail :impossible }
   words = @unread[..8 * count].load_le64s(bits => Int.wrap(bits))
   @unread = @unread[8 * count..]

@@ -101,11 +101,17 @@ pub fn Instruction.writes_r0(self) -> Bool { @a == 0 and @opcode.operands.has(:d
 pub fn encode(program: Program) -> List<u8> {
   require program.code.size <= u32.max_value()
 
+  claim is_encoding(result, program)
+
   var bytes = copy magic.bytes
   bytes.put_le32(program.memory_size)
   bytes.put_le32(program.scoreboard_size)
   bytes.put_le32(u32(program.code.size))
-  for instruction in program.code {
+  spec header = bytes
+  for done, instruction in program.code {
+    invariant bytes.size == 16 + 16 * done and bytes[..16] == header
+    invariant every at in 0..done { spells(instruction_bytes(bytes, at), program.code[at]) }
+
     bytes.extend([u8(Int(instruction.opcode)), instruction.a, instruction.b, instruction.c])
     bytes.put_le32(instruction.target)
     bytes.put_le64(u64.wrap(instruction.constant))
@@ -127,6 +133,44 @@ spec fn spells(bytes: [u8], instruction: Instruction) -> Bool {
     and (instruction.a, instruction.b, instruction.c) == (bytes[1], bytes[2], bytes[3])
     and instruction.target == bytes.load_le32(4)
     and instruction.constant == Int.wrap(bytes.load_le64(8))
+}
+
+// Whether some bytes have each of a program's fields in its place.
+pub spec fn is_encoding(bytes: [u8], program: Program) -> Bool {
+  bytes.size == 16 + 16 * program.code.size
+    and bytes.starts_with("BTP1")
+    and program.memory_size == bytes.load_le32(4)
+    and program.scoreboard_size == bytes.load_le32(8)
+    and program.code.size == bytes.load_le32(12)
+    and every at, instruction in program.code { spells(instruction_bytes(bytes, at), instruction) }
+}
+
+// Whether each target is in the code, and nothing writes r0.
+pub spec fn is_loadable(code: [Instruction]) -> Bool {
+  every instruction in code {
+    instruction.target < code.size and not instruction.writes_r0()
+  }
+}
+
+pub proof fn decoding_undoes_encoding(bytes: [u8], program: Program) {
+  require is_encoding(bytes, program), is_loadable(program.code), bytes.size <= Size.max_items()
+
+  claim decode(bytes) == program
+}
+
+pub proof fn has_one_encoding(one: [u8], other: [u8], program: Program) {
+  require is_encoding(one, program), is_encoding(other, program)
+
+  claim one == other
+
+  prove one[..16] == other[..16]
+  prove every at in 16..one.size { one[at] == other[at] } by {
+    (a, b) = (instruction_bytes(one, at / 16 - 1), instruction_bytes(other, at / 16 - 1))
+    prove spells(a, program.code[at / 16 - 1]) and spells(b, program.code[at / 16 - 1])
+    loads_same(a, 8, b, 8)
+    prove a == b
+    prove a[at % 16] == b[at % 16]
+  }
 }
 
 // Whether some bytes are an instruction that a program with `count` of them may have.
