@@ -51,6 +51,11 @@ pub spec fn holds(bytes: [u8], program: [u8], words: [Int]) -> Bool {
     and words_in(bytes[24 + program.size..bytes.size - 8]) == words
 }
 
+pub spec fn program_in(bytes: [u8]) -> [u8] {
+  end = words_start(bytes)
+  if end <= bytes.size { bytes[24..end] } else { [] }
+}
+
 spec fn words_in(bytes: [u8]) -> [Int] {
   claim result.size == bytes.size / 8
   claim every at in 0..result.size { result[at] == Int.wrap(bytes.load_le64(8 * at)) }

@@ -92,6 +92,8 @@ pub spec fn starts_of(snapshots: [Snapshot]) -> [Int] {
 }
 
 pub spec fn addresses_of(snapshots: [Snapshot]) -> [Int] {
+  claim result.size == trail_size(snapshots)
+
   newest = snapshots.last() else return []
   addresses_of(snapshots[..snapshots.size - 1]) + newest.written
 }

@@ -8,6 +8,7 @@ import ./isa { Instruction, Program, Register, register_count }
 import ./memory { Depth, Memory, SavedTrail }
 import ./plain_memory { PlainMemory }
 import ./plain_processor { PlainChoice, PlainProcessor, PlainSolution, Run }
+import ./plain_save { choice_words, choices_words, is_save_of, memory_words, solution_words }
 
 pub type Registers = [Int; register_count]
 
@@ -84,16 +85,17 @@ internal spec fn Processor.plain(self) -> PlainProcessor {
     pc: @pc,
     registers: @registers,
     memory: @ordinary.plain(),
-    choices: @choices.map(choice => PlainChoice {
-      registers: choice.registers,
-      resume_at: choice.resume_at,
-      alternatives: choice.alternatives,
-    }),
+    choices: @choices.map(plain_choice),
     scoreboard: @scoreboard,
     cycles: @cycles,
     solution_count: @solution_count,
     latest_solution: plain_solution(@latest_solution),
   }
+}
+
+spec fn plain_choice(choice: Choice) -> PlainChoice {
+  Choice { registers, resume_at, alternatives } = choice
+  PlainChoice { registers, resume_at, alternatives }
 }
 
 spec fn plain_solution(solution: Solution?) -> PlainSolution? {

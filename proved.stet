@@ -3,9 +3,11 @@
 // They're proved of the plain processor, which the real one is proved to match. So a mistake that
 // was made in both would still have to get past these.
 
+import ./envelope { program_in }
 import ./isa { Opcode }
 import ./plain_memory { Snapshot, committed, is_first_write, trail_size, with_write, with_writes }
 import ./plain_processor { PlainChoice, PlainProcessor }
+import ./plain_save { is_save_of, program_of, saved_words }
 import ./processor { Processor }
 
 // Whether the next step carries out an instruction with this opcode.
@@ -300,4 +302,35 @@ pub proof fn r0_stays_zero(now: PlainProcessor) {
   require has_zero_r0(now)
 
   claim has_zero_r0(now.step())
+}
+
+// A save depends on nothing but the plain processor, so not on when the host paused or resumed.
+pub proof fn same_point_gives_same_bytes(one: Processor, other: Processor) {
+  require one.plain() == other.plain()
+
+  claim one.save() == other.save() by { has_one_save(one.save(), other.save(), one.plain()) }
+}
+
+proof fn has_one_save(one: [u8], other: [u8], now: PlainProcessor) {
+  require is_save_of(one, now), is_save_of(other, now)
+
+  claim one == other
+
+  if program_of(now) is some(program) {
+    isa.has_one_encoding(program_in(one), program_in(other), program)
+    envelope.has_one_form(one, other, program_in(one), saved_words(now))
+  }
+}
+
+// A save keeps within the size that README.md gives.
+pub proof fn save_is_small(processor: Processor) {
+  spec program_size = 16 + 16 * processor.plain().code.size
+  spec latest_size = processor.latest_solution?.words.size else 0
+
+  claim processor.save().size
+    <= 512
+      + program_size
+      + 8 * (processor.memory().size + processor.scoreboard.size + latest_size)
+      + 168 * processor.depth()
+      + 16 * processor.trail_size()
 }

@@ -7,6 +7,10 @@ const cycle_limit = 1 << 62
 
 // Returns all that's needed to carry on from here, even in another process.
 pub fn Processor.save(self) -> List<u8> {
+  claim is_save_of(result, @plain())
+  claim never panics
+  claim terminates
+
   var writer = Writer(isa.encode(Program {
     memory_size: u32(@ordinary.words.size),
     scoreboard_size: u32(@scoreboard.size),
@@ -17,7 +21,14 @@ pub fn Processor.save(self) -> List<u8> {
   writer.put(@registers)
   writer.put(@scoreboard)
   put_memory(edit writer, @ordinary)
-  for choice in @choices { put_choice(edit writer, choice) }
+  spec before = writer
+  for done, choice in @choices {
+    invariant writer.program() == before.program()
+    invariant writer.words() == before.words() + choices_words(@plain().choices[..done])
+
+    put_choice(edit writer, choice)
+  }
+
   if @latest_solution is some(latest) { put_solution(edit writer, latest) }
   writer.finish()
 }
@@ -74,6 +85,9 @@ fn read_registers(edit reader: Reader) -> Registers fails BadSave {
 }
 
 fn put_memory(edit writer: Writer, ordinary: Memory) {
+  claim writer.program() == (old writer).program()
+  claim writer.words() == (old writer).words() + memory_words(ordinary.plain())
+
   trail = ordinary.saved_trail()
   writer.put(ordinary.words)
   writer.put([trail.starts.size, trail.addresses.size, trail.peak])
@@ -95,6 +109,9 @@ fn read_memory(edit reader: Reader, size: u32) -> Memory fails BadSave {
 
 // No pick sets r0, so that register marks the choice of a `choose`.
 fn put_choice(edit writer: Writer, choice: Choice) {
+  claim writer.program() == (old writer).program()
+  claim writer.words() == (old writer).words() + choice_words(plain_choice(choice))
+
   writer.put(choice.registers)
   match choice.alternatives {
     :one => writer.put([choice.resume_at, 0, 0, 0])
@@ -115,6 +132,9 @@ fn read_choice(edit reader: Reader, code_size: Size) -> Choice fails BadSave {
 }
 
 fn put_solution(edit writer: Writer, solution: Solution) {
+  claim writer.program() == (old writer).program()
+  claim writer.words() == (old writer).words() + solution_words(plain_solution(solution))
+
   writer.put([solution.cycles, solution.peak_trail, solution.words.size])
   writer.put(solution.registers)
   writer.put(solution.words)
