@@ -1,6 +1,6 @@
 // Runs a program, and stops at each solution.
 
-part saving
+part saving, proofs/saving
 
 import system
 import ./envelope { BadSave, Reader, Writer }
@@ -8,7 +8,10 @@ import ./isa { Instruction, Program, Register, register_count }
 import ./memory { Depth, Memory, SavedTrail }
 import ./plain_memory { PlainMemory }
 import ./plain_processor { PlainChoice, PlainProcessor, PlainSolution, Run }
-import ./plain_save { choice_words, choices_words, is_save_of, memory_words, solution_words }
+import ./plain_save {
+  choice_words, choices_words, is_save_of, is_sound, is_sound_choice, is_sound_solution,
+  memory_words, program_of, saved_words, solution_words,
+}
 
 pub type Registers = [Int; register_count]
 

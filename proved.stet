@@ -7,8 +7,8 @@ import ./envelope { program_in }
 import ./isa { Opcode }
 import ./plain_memory { Snapshot, committed, is_first_write, trail_size, with_write, with_writes }
 import ./plain_processor { PlainChoice, PlainProcessor }
-import ./plain_save { is_save_of, program_of, saved_words }
-import ./processor { Processor }
+import ./plain_save { is_save_of, is_sound, program_of, saved_words }
+import ./processor { Processor, is_within_limits }
 
 // Whether the next step carries out an instruction with this opcode.
 pub spec fn is_at(now: PlainProcessor, opcode: Opcode) -> Bool {
@@ -333,4 +333,64 @@ pub proof fn save_is_small(processor: Processor) {
       + 8 * (processor.memory().size + processor.scoreboard.size + latest_size)
       + 168 * processor.depth()
       + 16 * processor.trail_size()
+}
+
+// A processor is sound once it's loaded, and `resume` claims the same. It then stays sound.
+pub proof fn loading_is_sound(bytes: [u8], input: [Int], max_words: Size) {
+  claim if Processor(bytes, input, max_words) returns loaded { is_sound(loaded.plain()) }
+}
+
+proof fn step_stays_sound(now: PlainProcessor) {
+  require is_sound(now)
+
+  claim is_sound(now.step())
+}
+
+pub proof fn run_stays_sound(now: PlainProcessor, deadline: Int) {
+  require is_sound(now)
+  decreases (max(deadline - now.cycles, 0), Int(now.state is :running))
+
+  claim is_sound(now.run(deadline).after) and has_zero_r0(now)
+
+  step_stays_sound(now)
+  if now.state is not :exhausted and now.cycles < deadline and now.fault() is none {
+    run_stays_sound(now.step(), deadline)
+  }
+}
+
+// What a host can see or run depends only on the plain processor, and resuming gives back the same
+// one. So a search that's saved and resumed, however often, does just what it would have done.
+pub proof fn resuming_undoes_saving(processor: Processor, max_words: Size) {
+  require is_sound(processor.plain()), is_within_limits(processor, max_words)
+
+  claim Processor.resume(processor.save(), max_words).plain() == processor.plain()
+}
+
+// A save is refused if it's cut short, lengthened or changed in one byte.
+pub proof fn damage_is_refused(processor: Processor, bytes: [u8], max_words: Size) {
+  claim if processor.save() returns save and is_damaged(save, bytes) {
+    Processor.resume(bytes, max_words) fails
+  } by {
+    if processor.save() returns save { damage_breaks_envelope(save, bytes) }
+  }
+}
+
+pub spec fn is_damaged(save: [u8], bytes: [u8]) -> Bool {
+  bytes != save
+    and (bytes.is_prefix_of(save)
+      or save.is_prefix_of(bytes)
+      or (bytes.size == save.size
+        and any at in 0..save.size { bytes == save.with_item_at(at, bytes[at]) }))
+}
+
+proof fn damage_breaks_envelope(save: [u8], bytes: [u8]) {
+  require envelope.is_intact(save)
+
+  claim not is_damaged(save, bytes) or not envelope.is_intact(bytes)
+
+  prove every at in 0..min(save.size, bytes.size) {
+    bytes == save or bytes != save.with_item_at(at, bytes[at]) or not envelope.is_intact(bytes)
+  } by {
+    envelope.damage_shows(save, at, bytes[at], [])
+  }
 }

@@ -33,12 +33,60 @@ pub fn Processor.save(self) -> List<u8> {
   writer.finish()
 }
 
+internal spec fn is_within_limits(processor: Processor, max_words: Size) -> Bool {
+  processor.cycles < 1 << 62 and processor.memory().size + processor.scoreboard.size <= max_words
+}
+
 // Carries on from a save. `max_words` limits its memory and scoreboard together, as in loading.
 pub fn Processor.resume(bytes: [u8], max_words: Size = system.default_decode_limit) -> Processor
     fails BadSave | DoesNotFit {
+  // Whatever the bytes are, it only returns a sound processor, whose save is just those bytes.
+  claim if succeeds {
+    is_save_of(bytes, result.plain()) and is_sound(result.plain())
+  }
+
+  claim if succeeds { is_within_limits(result, max_words) }
+
+  // It gives back any sound processor that was saved, if that's within the limits.
+  claim every saved: Processor {
+    if is_save_of(bytes, saved.plain())
+        and is_sound(saved.plain())
+        and is_within_limits(saved, max_words) {
+      succeeds and result.plain() == saved.plain()
+    }
+  }
+
+  claim never panics
+  claim terminates
+
   var reader = Reader(bytes)
+  prove every saved: Processor {
+    if is_save_of(bytes, saved.plain()) and is_sound(saved.plain()) {
+      isa.decode(reader.program) returns decoded and is_saved_in(saved, decoded, reader.rest())
+    }
+  } by {
+    if program_of(saved.plain()) is some(own) { isa.decoding_undoes_encoding(reader.program, own) }
+  }
+
   program = isa.decode(reader.program) catch _ { fail BadSave.impossible }
   check_size(program, max_words)
+  read_processor(edit reader, program)
+}
+
+fn read_processor(edit reader: Reader, take program: Program) -> Processor fails BadSave {
+  proved require isa.is_loadable(program.code) and program.code.size <= u32.max_value()
+
+  spec words = (old reader).rest()
+
+  claim if succeeds {
+    is_saved_in(result, old program, words) and result.cycles < 1 << 62
+  }
+
+  claim every saved: Processor {
+    if is_saved_in(saved, old program, words) and saved.cycles < 1 << 62 {
+      succeeds and result.plain() == saved.plain()
+    }
+  }
 
   cycles = reader.word()
   if u64.wrap(cycles) >= cycle_limit { fail BadSave.too_many_cycles }
@@ -47,11 +95,49 @@ pub fn Processor.resume(bytes: [u8], max_words: Size = system.default_decode_lim
   pc = read_at_most(edit reader, program.code.size)
   registers = read_registers(edit reader)
   scoreboard = reader.words(program.scoreboard_size)
+  prove words == [cycles, solution_count, Int(state), pc] + registers + scoreboard + reader.rest()
+  prove every saved: Processor {
+    if is_saved_in(saved, program, words) {
+      (saved.cycles, saved.solution_count, saved.state, saved.pc)
+          == (cycles, solution_count, state, pc)
+        and saved.registers == registers
+        and saved.scoreboard == scoreboard
+        and reader.rest()
+          == memory_words(saved.ordinary.plain())
+            + choices_words(saved.plain().choices)
+            + solution_words(plain_solution(saved.latest_solution))
+    }
+  }
+
   ordinary = read_memory(edit reader, program.memory_size)
+  prove every saved: Processor {
+    if is_saved_in(saved, program, words) {
+      saved.ordinary.plain() == ordinary.plain()
+        and reader.rest()
+          == choices_words(saved.plain().choices)
+            + solution_words(plain_solution(saved.latest_solution))
+    }
+  }
+
+  prove every saved: Processor {
+    if is_saved_in(saved, program, words) {
+      saved.choices.size == ordinary.depth()
+        and are_next(saved.choices, reader.rest(), program.code.size)
+    }
+  }
+
+  proof memory.snapshots_have_one_size(ordinary)
   if state is :exhausted and ordinary.depth() > 0 { fail BadSave.impossible }
 
-  var choices = List<Choice>(), latest_solution: Solution? = none
-  for _ in 0..ordinary.depth() { choices.push(read_choice(edit reader, program.code.size)) }
+  choices = read_choices(edit reader, ordinary.depth(), program.code.size)
+  prove every saved: Processor {
+    if is_saved_in(saved, program, words) {
+      saved.choices == choices
+        and reader.rest() == solution_words(plain_solution(saved.latest_solution))
+    }
+  }
+
+  var latest_solution: Solution? = none
   if solution_count > 0 {
     latest_solution = read_solution(edit reader, cycles, ordinary)
   }
@@ -73,11 +159,21 @@ pub fn Processor.resume(bytes: [u8], max_words: Size = system.default_decode_lim
 }
 
 fn read_at_most(edit reader: Reader, limit: Int) -> Int fails BadSave {
+  claim succeeds == ((old reader).rest().first() is some(first) and 0 <= first <= limit)
+  claim if succeeds {
+    result == (old reader).rest()[0] and reader.rest() == (old reader).rest()[1..]
+  }
+
   word = reader.word()
   if 0 <= word <= limit { word } else { fail :impossible }
 }
 
 fn read_registers(edit reader: Reader) -> Registers fails BadSave {
+  claim succeeds == ((old reader).rest().size >= 16 and (old reader).rest()[0] == 0)
+  claim if succeeds {
+    result == (old reader).rest()[..16] and reader.rest() == (old reader).rest()[16..]
+  }
+
   var registers = [0; register_count]
   registers.copy_from(reader.words(register_count))
   if registers[0] != 0 { fail :impossible }
@@ -97,6 +193,17 @@ fn put_memory(edit writer: Writer, ordinary: Memory) {
 }
 
 fn read_memory(edit reader: Reader, size: u32) -> Memory fails BadSave {
+  claim if succeeds {
+    result.words.size == size
+      and (old reader).rest() == memory_words(result.plain()) + reader.rest()
+  }
+
+  claim every saved: Memory {
+    if saved.words.size == size and memory_words(saved.plain()).is_prefix_of((old reader).rest()) {
+      succeeds and result.plain() == saved.plain()
+    }
+  }
+
   words = reader.words(size)
   depth = reader.word()
   trail_size = reader.word()
@@ -119,7 +226,57 @@ fn put_choice(edit writer: Writer, choice: Choice) {
   }
 }
 
+fn read_choices(edit reader: Reader, count: Size, code_size: Size) -> List<Choice> fails BadSave {
+  claim if succeeds {
+    result.size == count
+      and (old reader).rest() == choices_words(result.map(plain_choice)) + reader.rest()
+      and every choice in result { is_sound_choice(plain_choice(choice), code_size) }
+  }
+
+  claim every saved: List<Choice> {
+    if saved.size == count and are_next(saved, (old reader).rest(), code_size) {
+      succeeds and result == saved
+    }
+  }
+
+  var choices = List<Choice>()
+  for done in 0..count {
+    invariant choices.size == done
+    invariant (old reader).rest() == choices_words(choices.map(plain_choice)) + reader.rest()
+    invariant every choice in choices { is_sound_choice(plain_choice(choice), code_size) }
+    invariant every saved: List<Choice> {
+      if saved.size == count and are_next(saved, (old reader).rest(), code_size) {
+        choices == saved[..done]
+      }
+    }
+
+    prove every saved: List<Choice> {
+      if saved.size == count and are_next(saved, (old reader).rest(), code_size) {
+        choice_words(plain_choice(saved[done])).is_prefix_of(reader.rest())
+      }
+    } by {
+      choice_is_listed(saved.map(plain_choice), done)
+    }
+
+    choices.push(read_choice(edit reader, code_size))
+  }
+
+  choices
+}
+
 fn read_choice(edit reader: Reader, code_size: Size) -> Choice fails BadSave {
+  claim if succeeds {
+    is_sound_choice(plain_choice(result), code_size)
+      and (old reader).rest() == choice_words(plain_choice(result)) + reader.rest()
+  }
+
+  claim every saved: Choice {
+    if is_sound_choice(plain_choice(saved), code_size)
+        and choice_words(plain_choice(saved)).is_prefix_of((old reader).rest()) {
+      succeeds and result == saved
+    }
+  }
+
   registers = read_registers(edit reader)
   resume_at = read_at_most(edit reader, code_size)
   register = Register(read_at_most(edit reader, register_count - 1))
@@ -142,6 +299,18 @@ fn put_solution(edit writer: Writer, solution: Solution) {
 
 // A solution's counts can't be ahead of the processor's, and its words were once in memory.
 fn read_solution(edit reader: Reader, cycles_now: Int, ordinary: Memory) -> Solution fails BadSave {
+  claim if succeeds {
+    is_sound_solution(plain_solution(result), cycles_now, ordinary.plain())
+      and (old reader).rest() == solution_words(plain_solution(result)) + reader.rest()
+  }
+
+  claim every saved: Solution {
+    if is_sound_solution(plain_solution(saved), cycles_now, ordinary.plain())
+        and solution_words(plain_solution(saved)).is_prefix_of((old reader).rest()) {
+      succeeds and result == saved
+    }
+  }
+
   cycles = read_at_most(edit reader, cycles_now)
   peak_trail = read_at_most(edit reader, ordinary.peak_trail)
   size = read_at_most(edit reader, ordinary.words.size)

@@ -155,3 +155,18 @@ proof fn saved_trail_is_enough(one: Memory, other: Memory, saved: SavedTrail) {
 
   snapshots_agree(one.snapshots, other.snapshots, one.words)
 }
+
+pub proof fn snapshots_have_one_size(memory: Memory) {
+  claim every snapshot in memory.plain().snapshots { snapshot.words.size == memory.words.size }
+
+  sizes_agree(memory.snapshots, memory.words)
+}
+
+proof fn sizes_agree(snapshots: [Snapshot], words: [Int]) {
+  require lists_every_change(snapshots, words)
+  decreases snapshots.size
+
+  claim every snapshot in snapshots { snapshot.words.size == words.size }
+
+  if snapshots.last() is some(newest) { sizes_agree(snapshots[..snapshots.size - 1], newest.words) }
+}
