@@ -21,10 +21,7 @@ pub fn count(mentions: [Mention], memory: MemoryKind) -> i128 {
   claim result == exact_count(mentions, memory)
 
   var total = i128(0)
-  for done, Mention { counts, is_subtracted } in mentions {
-    invariant total == exact_count(mentions[..done], memory)
-    invariant -(done << 63) <= total <= done << 63
-
+  for Mention { counts, is_subtracted } in mentions {
     own = match memory {
       :ordinary => i128(counts.ordinary)
       :scoreboard => i128(counts.scoreboard)

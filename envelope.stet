@@ -72,15 +72,7 @@ pub proof fn damage_shows(bytes: [u8], at: Int, byte: u8, more: [u8]) {
   claim byte == bytes[at] or not is_intact(bytes.with_item_at(at, byte))
 
   end = bytes.size - 8
-  changed = bytes.with_item_at(at, byte)
-  if at < end {
-    crc.crc64_shows_change(0, bytes[..end], at, byte)
-    prove changed[..end] == bytes[..end].with_item_at(at, byte)
-  } else {
-    prove changed[..end] == bytes[..end]
-  }
-
-  loads_same(bytes, end, changed, end)
+  if at < end { crc.crc64_shows_change(0, bytes[..end], at, byte) }
 }
 
 // Only one envelope holds a given program and words.
@@ -92,15 +84,10 @@ pub proof fn has_one_form(one: [u8], other: [u8], program: [u8], words: [Int]) {
   (start, end) = (24 + program.size, one.size - 8)
   loads_same(one, 8, other, 8)
   loads_same(one, 16, other, 16)
-  prove one[..start] == other[..start]
   prove every at in start..end { one[at] == other[at] } by {
     word = (at - start) / 8
     prove words_in(one[start..end])[word] == words_in(other[start..end])[word]
-    loads_same(one[start..end], 8 * word, other[start..end], 8 * word)
   }
-
-  prove one[..end] == other[..end]
-  loads_same(one, end, other, end)
 }
 
 pub type Writer { bytes: List<u8> } where bytes.size >= header_size

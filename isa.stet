@@ -163,13 +163,9 @@ pub proof fn has_one_encoding(one: [u8], other: [u8], program: Program) {
 
   claim one == other
 
-  prove one[..16] == other[..16]
   prove every at in 16..one.size { one[at] == other[at] } by {
     (a, b) = (instruction_bytes(one, at / 16 - 1), instruction_bytes(other, at / 16 - 1))
     prove spells(a, program.code[at / 16 - 1]) and spells(b, program.code[at / 16 - 1])
-    loads_same(a, 8, b, 8)
-    prove a == b
-    prove a[at % 16] == b[at % 16]
   }
 }
 

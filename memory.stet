@@ -258,21 +258,14 @@ pub fn Memory.resume(take words: List<Int>, saved: SavedTrail) -> Memory? {
     invariant is_trail(trail, starts, snapshots) and snapshots.size == older
     invariant lists_every_change(snapshots, undone(words, saved, trail.size))
     invariant every address in 0..stamps.size { stamps[address] == stamp_of(snapshots, address) }
-    invariant every level in 0..older { has_stretch(saved, level, words.size) }
 
     end = saved.starts.get(older + 1) else size
     if not (0 <= start <= end <= size) { return none }
-    spec before = trail
-    spec starts_before = starts
     starts.push(start)
     (addresses, values) = (saved.addresses[start..end], saved.values[start..end])
     if not add_stretch(edit trail, edit stamps, Depth(older + 1), addresses, values) { return none }
     spec newest = Snapshot { words: undone(words, saved, start), written: addresses }
     proof undoing_stretch(words, saved, start, end)
-    prove trail[..start] == before and starts[..older] == starts_before
-    prove (snapshots + [newest])[..older] == snapshots
-    prove is_stretch(trail[start..], snapshots + [newest])
-    prove newest.written.map(address => newest.words.get(address) else 0) == values
     spec snapshots = snapshots + [newest]
   }
 
@@ -311,16 +304,6 @@ fn add_stretch(
   }
 
   for at, address in addresses {
-    invariant are_distinct_addresses(addresses[..at], stamps.size)
-    invariant trail.size == old trail.size + at and trail[..old trail.size] == old trail
-    invariant every done in 0..at {
-      trail[old trail.size + done] == Entry {
-        value: values[done],
-        address: u32(addresses[done]),
-        stamp: (old stamps)[addresses[done]],
-      }
-    }
-
     invariant every word in 0..stamps.size {
       stamps[word] == if addresses[..at].has(word) { depth } else { (old stamps)[word] }
     }

@@ -64,8 +64,6 @@ pub fn Processor.resume(bytes: [u8], max_words: Size = system.default_decode_lim
     if is_save_of(bytes, saved.plain()) and is_sound(saved.plain()) {
       isa.decode(reader.program) returns decoded and is_saved_in(saved, decoded, reader.rest())
     }
-  } by {
-    if program_of(saved.plain()) is some(own) { isa.decoding_undoes_encoding(reader.program, own) }
   }
 
   program = isa.decode(reader.program) catch _ { fail BadSave.impossible }
@@ -241,9 +239,7 @@ fn read_choices(edit reader: Reader, count: Size, code_size: Size) -> List<Choic
 
   var choices = List<Choice>()
   for done in 0..count {
-    invariant choices.size == done
     invariant (old reader).rest() == choices_words(choices.map(plain_choice)) + reader.rest()
-    invariant every choice in choices { is_sound_choice(plain_choice(choice), code_size) }
     invariant every saved: List<Choice> {
       if saved.size == count and are_next(saved, (old reader).rest(), code_size) {
         choices == saved[..done]

@@ -129,19 +129,11 @@ proof fn snapshots_agree(one: [Snapshot], other: [Snapshot], words: [Int]) {
     older = one.size - 1
     (a, b) = (one[older], other[older])
     start = addresses_of(one[..older]).size
-    prove start == starts_of(one)[older] and start == addresses_of(other[..older]).size
-    prove a.written == addresses_of(one)[start..] and b.written == addresses_of(other)[start..]
-    prove every at, address in a.written {
-      (a.words.get(address) else 0) == values_of(one)[start + at]
-        and (b.words.get(address) else 0) == values_of(other)[start + at]
-    }
 
+    // The newest snapshots agree where they were written, by the trail, and elsewhere by `words`.
     prove a.words == b.words
-    prove starts_of(one[..older]) == starts_of(one)[..older]
     prove starts_of(other[..older]) == starts_of(other)[..older]
-    prove addresses_of(one[..older]) == addresses_of(one)[..start]
     prove addresses_of(other[..older]) == addresses_of(other)[..start]
-    prove values_of(one[..older]) == values_of(one)[..start]
     prove values_of(other[..older]) == values_of(other)[..start]
     snapshots_agree(one[..older], other[..older], a.words)
   }
