@@ -42,5 +42,4 @@ None.
 - A save is checked for its mark, then its version, and then damage, before anything else. So one
   that's damaged in its first 8 bytes may be reported as not a save, or as of another version, and a
   damaged one is never reported as over a limit.
-- `max_words` doesn't count a save's choices, trail or latest solution.
 - Saving never fails, even at a cycle count that resuming would refuse.

@@ -2,7 +2,8 @@
 An invented processor that undoes its own work, so that a search program needs no undo code.
 `choose` records an alternative, `fail` puts the registers and memory back and takes it, and
 `commit` discards it. This Stet package takes a program's bytes and yields its solutions one at a
-time, with cycle counts and peak trail use. It has an assembler too.
+time, with cycle counts and peak trail use. A search can be saved as bytes and resumed in another
+process. It has an assembler too.
 
 Add it with `stet add PATH_TO_THIS_FOLDER local/backtrack`, and then:
 
@@ -48,6 +49,8 @@ demo/ has eight queens, a sudoku, and a roster that's improved by branch and bou
 | `run(max_cycles)` | The same, but returns `:solution(s)`, `:exhausted`, or `:paused` once the cycles are spent. `run(1)` is a single step. |
 | `registers`, `memory()`, `scoreboard`, `cycles`, `peak_trail()`, `trail_size()`, `depth()` | Read the processor between calls. `depth()` is the number of open choices. |
 | `solution_count`, `latest_solution` | How many solutions it has yielded, and the latest just as it was handed over, or none. Both outlast a failure, a fault and the end of the search. |
+| `save()` | Returns the whole processor as bytes. It works at any time between calls, changes nothing and costs no cycles. |
+| `Processor.resume(bytes, max_words)` | Checks a save, and returns a processor that carries on from it. The limit is optional. |
 
 There are no limits unless you set them, and running out of memory stops the host. For a program
 that you don't trust, pass `max_words`, which covers its memory and scoreboard, and limit its cycles
@@ -60,6 +63,80 @@ Run it in short slices, such as `run(10_000)`, and read `depth()` and `trail_siz
 call, whether it paused or found a solution. Stop if `168 * depth() + 16 * trail_size()` is over
 your limit in bytes. That slice added at most 10,000 choices and entries, or 1.7 MB. The lists that
 hold them keep room to grow and don't shrink, so set the limit well below the memory that you have.
+
+## Saving and resuming
+This host saves after each billion cycles, and carries on from its save if it's started again.
+
+```stet
+import io
+import local/backtrack { Processor, assemble }
+
+const source: Str = embed "roster.asm"
+const slice = 1_000_000_000
+
+fn search(path: Path, costs: [Int]) {
+  var processor = if io.exists(path) {
+    Processor.resume(io.read(path), max_words: 1000)
+  } else {
+    Processor(assemble(source), costs, max_words: 1000)
+  }
+
+  if processor.latest_solution is some(best) { Console.print("So far: {best.words}") }
+
+  var save_at = processor.cycles + slice
+  loop {
+    outcome = processor.run(save_at - processor.cycles)
+    if outcome is :solution(solution) {
+      Console.print("Solution {processor.solution_count}: {solution.words}")
+      continue
+    }
+
+    io.save(path, processor.save())  // A crash leaves the old file or the new one, whole.
+    if outcome is :exhausted { return }
+    save_at = processor.cycles + slice
+  }
+}
+```
+
+**Solutions that were found since the last save will come again** after a restart, with the same
+`solution_count`, so a host can tell which it has had. A fault is reported again, and a search
+that was over stays over. The same program and input, run to the same point, always give the same
+bytes.
+
+| Resuming fails with | If |
+|-|-|
+| `BadSave.not_a_save` | The bytes don't begin with a save's mark. |
+| `BadSave.other_version(n)` | The save's version isn't 1. |
+| `BadSave.damaged` | Its size or its checksum is wrong. |
+| `BadSave.impossible` | It shows no damage, but breaks the format or a rule of the processor. |
+| `BadSave.too_many_cycles` | Its cycle count is 2^62 or more. |
+| `DoesNotFit.memory(words, limit)` | Its memory and scoreboard together are over `max_words`. |
+
+**A checksum doesn't stop a forger.** A forged save that's accepted keeps the processor's rules from
+there on, but its program, values and counts can be anything. So treat a save that you don't trust
+as you would such a program. Limit its size too, since `max_words` doesn't count its choices, trail or
+latest solution, and count its cycles from where it was resumed.
+
+**The format.** Numbers are little-endian, and a word is 8 bytes.
+
+| Size | What it holds |
+|-|-|
+| 4 bytes | The mark, `BTSV`. |
+| 4 bytes | The version, 1. |
+| 2 words | The size in bytes of the whole save, and then of the program. |
+| The program's size | The program's bytes, which give the sizes of the scoreboard and of memory. |
+| 4 words | The cycle count, the count of solutions, the state, and the number of the instruction that it's at. The state is 0 if it's running, 1 if it returns to a choice next, and 2 if the search is over. |
+| 16 words | The registers. |
+| Their sizes | The scoreboard, and then memory. |
+| 3 words | The number of open choices, the number of trail entries, and the peak trail. |
+| 1 word a choice | How many of the entries belong to older choices. Choices and entries are oldest first. |
+| 2 words an entry | Every entry's address, and then every entry's old value. |
+| 20 words a choice | Its registers and the instruction where it resumes. Then a pick's register, its next number and the end of its range, or three zeros for a `choose`. |
+| 19 words, and its own | The latest solution, if there's been one: its cycles, peak trail, number of words, registers and words. |
+| 1 word | The CRC-64 of all that's before it, as xz computes it. |
+
+So a save is at most 512 bytes, plus the program's bytes, 8 for each word of memory, scoreboard and
+latest solution, 168 for each open choice, and 16 for each trail entry.
 
 ## The processor
 A word is a signed 64-bit number, and arithmetic wraps. There are 16 registers, and r0 is always 0.
@@ -130,13 +207,17 @@ then `store r1, [r2]` overwrites ordinary memory, with no error.
 On one core of a shared 2.1 GHz Xeon, bench/main.stet runs 170 to 580 million cycles a second, and
 finds all 14,200 ways to place 12 queens in about 0.3 s.
 
+Saving and resuming take time in proportion to the save. A million choices and a million trail
+entries make 184 MB, and take about 0.2 s each way. The bytes are held in memory beside the
+processor, so leave room for both. Keeping the latest solution costs a search one more copy of each.
+
 `assemble` takes linear time, and reads a million lines in under a second.
 
 ## What's proved, and what's tested
 **Proved: the processor does just what a plain one does.** plain_processor.stet and
 plain_memory.stet define a processor that has no trail, and copies all of memory at each choice. For
 every program and input, `run` and `next` give its solutions, faults and counts, and leave its
-registers, memory, scoreboard and choices. The claims are in processor.stet.
+registers, memory, scoreboard, choices and latest solution. The claims are in processor.stet.
 
 **Proved of the plain processor** in proved.stet, and so true of the real one:
 - A failure puts the registers and memory back exactly as they were at the newest remaining choice,
@@ -148,8 +229,22 @@ registers, memory, scoreboard and choices. The claims are in processor.stet.
 - Only `store_score` changes the scoreboard, and r0 is always 0.
 - A word is trailed at most once between choice operations, and a cycle adds at most one choice or
   one trail entry.
+- Each yield is counted and becomes the latest solution, and nothing else changes either.
 - Pausing changes no solution, fault or count.
 - A search is only over after a failure with no choice open. A fault changes nothing.
+
+**Proved of saves** in saving.stet and proved.stet. plain_save.stet says what one holds.
+- Resuming a save gives back the same plain processor, if it's within `max_words` and below 2^62
+  cycles, and one that's over either is refused. So a search that's saved and resumed, at any points
+  and any number of times, does just what it would have done.
+- A save's bytes depend only on the plain processor, so not on any pause, and are within the size
+  above.
+- A save that's cut short, lengthened or changed in any one byte is refused. Wider damage is left to
+  the checksum, which could miss it by chance.
+- Any bytes that are accepted, even forged ones, give a processor that matches a plain one, has 0 in
+  r0 now and in each choice, and has a program that loading would accept. So the rules above hold
+  from there on.
+- Saving and resuming never panic, and always end.
 
 **Proved of bad input.** Loading accepts just the bytes that are well formed and fit, and reads each
 field from its place. Loading and `assemble` never panic, and they and `run` always end. The
@@ -163,10 +258,11 @@ signs and counts, which memory an instruction uses, and the error and line that 
 only tested, on drawn sums and constants.
 
 **Checked at run time.** `run` and `next` can panic in two places, which `stet add` reports: if 2^32
-choices would be open, which takes over 700 GB, and if the cycle count would reach 2^63.
+choices would be open, which takes over 700 GB, and if the cycle count would reach 2^63. It
+reports one guard too, which the claims above rule out.
 
 **Where the proofs stop.**
-- They don't cover running out of memory, or how long a call takes. `stet add` reports two loops
+- They don't cover running out of memory, or how much time or memory a call takes. `stet add` reports two loops
   that may not end. The one in `run` is proved to end, and `next` runs as long as the program does.
 - What an instruction computes and costs, and when it faults, is what plain_processor.stet says.
   That this is what the sections above say is only tested.
@@ -174,6 +270,8 @@ choices would be open, which takes over 700 GB, and if the cycle count would rea
   which only reads r0 is accepted is only tested.
 
 **Only tested:** the bytes and errors that `assemble` gives, which byte stands for which opcode, the
-reason that loading gives for a refusal, and the messages. Random programs are also run side by side
-with a separate model in tests/, which reads the bytes itself. test/large.stet tries a million open
-choices, ten million trailed words, 300,000 instructions and a chain of a million constants.
+reason that loading or resuming gives for a refusal, that a save is laid out as the table above
+says, and the messages. Random programs, resumed searches and forged saves are also run side by side
+with a separate model in tests/, which reads the bytes itself. A host like the one above is run
+through simulated crashes. test/large.stet tries a million open choices and their save, ten million
+trailed words, 300,000 instructions and a chain of a million constants.
