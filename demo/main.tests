@@ -1,9 +1,11 @@
 import system { FakeLog, FakeStdout }
 
 // Owned text, so that a thorough run doesn't damage a search into one that never ends.
-fn solve(source: Text, input: [Int]) -> List<backtrack.Solution> {
-  Processor(assemble(source), input, max_words: 1000).list()
+fn load(source: Text, input: [Int]) -> Processor {
+  Processor(assemble(source), input, max_words: 1000)
 }
+
+fn solve(source: Text, input: [Int]) -> List<backtrack.Solution> { load(source, input).list() }
 
 test "the queens have their known counts, and come in order" {
   for n, count in [1, 0, 0, 2, 10, 4, 40, 92] {
@@ -49,7 +51,7 @@ test "the roster takes 12 solutions and 11,472 cycles on the demo's costs" {
 }
 
 test "a roster that's resumed has its best so far, and goes on to the cheapest" {
-  var processor = Processor(assemble(roster), costs.flat_map(night => copy night[..]))
+  var processor = load(roster, costs.flat_map(night => copy night[..]))
   expect processor.solution_count == 0 and processor.latest_solution is none
   for _ in 0..5 { expect processor.next() is not none }
   expect processor.run(100) is :paused
@@ -73,7 +75,7 @@ test "a roster that's resumed has its best so far, and goes on to the cheapest" 
 test "eight queens can be saved and resumed after every step" {
   set_time_limit(120s)
 
-  var unpaused = Processor(assemble(queens), [8])
+  var unpaused = load(queens, [8])
   var processor = copy unpaused, found = List<backtrack.Solution>()
   loop {
     outcome = processor.run(1)
