@@ -25,10 +25,11 @@ None.
 ## Other rules
 - Program order means that the code after a `choose` runs first, and then the alternative that it
   names, even if that label is earlier in the program. The newest choice is resumed first.
-- No limit has a default, so a header of 16 bytes can ask for 80 GB unless the host sets `max_words`.
+- No limit has a default, so a header of 16 bytes can ask for 80 GB unless the host sets
+  `max_words`.
 - An instruction that faults changes nothing and takes no cycles. Every later call reports it again.
-- `run` pauses only between instructions, so the last one can go over the budget by its extra cycles.
-  A budget of 0 or less does nothing.
+- `run` pauses only between instructions, so the last one can go over the budget by its extra
+  cycles. A budget of 0 or less does nothing.
 - When a search is over, what was written with no choice open is still in memory.
 - Loading refuses a program that writes r0 or has a target outside itself, even in code that never
   runs. So a label that's jumped to needs an instruction after it.

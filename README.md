@@ -114,8 +114,8 @@ bytes.
 
 **A checksum doesn't stop a forger.** A forged save that's accepted keeps the processor's rules from
 there on, but its program, values and counts can be anything. So treat a save that you don't trust
-as you would such a program. Limit its size too, since `max_words` doesn't count its choices, trail or
-latest solution, and count its cycles from where it was resumed.
+as you would such a program. Limit its size too, since `max_words` doesn't count its choices, trail
+or latest solution, and count its cycles from where it was resumed.
 
 **The format.** Numbers are little-endian, and a word is 8 bytes.
 
@@ -178,10 +178,10 @@ about n. Resuming after a solution, and passing a pick that has run out, each co
 does.
 
 **Assembly** has one instruction on a line, with an optional `label:` before it and `; comment`
-after it. A constant joins names and decimal or `0x` numbers with `+`, `-` and `*`, and each may have
-a minus sign, as in `n * -2`. `.const name n` names one, and `.memory name n` or `.scoreboard name n`
-reserves the next `n` words and names their first address. A directive can only use names from above
-it.
+after it. A constant joins names and decimal or `0x` numbers with `+`, `-` and `*`, and each may
+have a minus sign, as in `n * -2`. `.const name n` names one, and `.memory name n` or `.scoreboard
+name n` reserves the next `n` words and names their first address. A directive can only use names
+from above it.
 
 **The wrong memory.** A name from `.memory` belongs to ordinary memory, and a name from
 `.scoreboard` to the scoreboard. Every sum has a count for each of the two:
@@ -262,8 +262,9 @@ choices would be open, which takes over 700 GB, and if the cycle count would rea
 reports one guard too, which the claims above rule out.
 
 **Where the proofs stop.**
-- They don't cover running out of memory, or how much time or memory a call takes. `stet add` reports two loops
-  that may not end. The one in `run` is proved to end, and `next` runs as long as the program does.
+- They don't cover running out of memory, or how much time or memory a call takes. `stet add`
+  reports two loops that may not end. The one in `run` is proved to end, and `next` runs as long as
+  the program does.
 - What an instruction computes and costs, and when it faults, is what plain_processor.stet says.
   That this is what the sections above say is only tested.
 - "Well formed" goes by isa.stet's table of which instructions write a register. That an instruction
