@@ -1,15 +1,20 @@
 # Notes
 
 ## Open questions about the spec
-None.
+- Should a word of ordinary memory that the host sets outlast a failure? The ticket doesn't say, and
+  none of its cases has a choice open. Rule 1 says that it can't, so the word is trailed, as by a
+  `store`. That means that one set just after a solution is undone by the next call, if a choice is
+  open, before any instruction can read it.
 
 ## Rules that must always hold
-1. After a failure, my registers and memory are exactly as they were at the newest remaining choice.
-2. Nothing that I write to the scoreboard is ever undone.
+1. After a failure, my registers and memory are exactly as they were at the newest remaining choice,
+   even if the host has set a word since.
+2. Nothing that I or the host write to the scoreboard is ever undone.
 3. My alternatives are tried in program order, each once, unless I commit them away.
 4. A commit discards only the choices that I name. It changes no value, and an older choice can
    still undo everything.
-5. A word is trailed at most once between consecutive choice operations, however often I write it.
+5. A word is trailed at most once between consecutive choice operations, however often I or the host
+   write it.
 6. The cycle count and the peak trail use are exact, and don't depend on when the host pauses.
 7. A bad program gets an error that says where. It never passes for a search with no solutions,
    and can't crash or hang a host that limits its memory and its total cycles.
@@ -21,6 +26,8 @@ None.
 10. A damaged save is refused, and no bytes at all can crash or hang a host that limits its memory
     and the cycles that it runs.
 11. A forged save is refused, or gives a processor that keeps all of these rules from there on.
+12. Just after the host sets a word, it has that value, and every other word is as it was.
+13. A call to set a word that's refused changes nothing.
 
 ## Other rules
 - Program order means that the code after a `choose` runs first, and then the alternative that it
@@ -44,3 +51,4 @@ None.
   that's damaged in its first 8 bytes may be reported as not a save, or as of another version, and a
   damaged one is never reported as over a limit.
 - Saving never fails, even at a cycle count that resuming would refuse.
+- A word of memory that the host sets is trailed even if it already had that value.
