@@ -25,6 +25,7 @@ pub type DoesNotFit = processor.DoesNotFit
 pub type BadSave = envelope.BadSave
 pub type Fault = processor.Fault
 pub type Cause = processor.Cause
+pub type BadAddress = processor.BadAddress
 
 // Turns assembly text into the bytes that a Processor loads.
 pub fn assemble(source: Str) -> List<u8> fails AssemblyError {

@@ -36,8 +36,8 @@ pub type Cause =
 pub Fault is Shown {
   fn text(self) -> Text {
     reason = match @cause {
-      :bad_address(address) => "address {address} is outside memory"
-      :bad_scoreboard_address(address) => "address {address} is outside the scoreboard"
+      :bad_address(address) => BadAddress.memory(address).text()
+      :bad_scoreboard_address(address) => BadAddress.scoreboard(address).text()
       :division_by_zero => "division by zero"
       :bad_shift(count) => "a shift by {count} isn't from 0 to 63"
       :bad_return(target) => "a return to {target} is outside the program"
@@ -48,6 +48,18 @@ pub Fault is Shown {
     }
 
     "instruction {@at}: {reason}"
+  }
+}
+
+// Why the host couldn't set a word. Unlike a fault, it doesn't end the search.
+pub type BadAddress = memory(Int) | scoreboard(Int)
+
+pub BadAddress is Shown {
+  fn text(self) -> Text {
+    match self {
+      :memory(address) => "address {address} is outside memory"
+      :scoreboard(address) => "address {address} is outside the scoreboard"
+    }
   }
 }
 
@@ -186,6 +198,19 @@ pub fn Processor.peak_trail(self) -> Size {
   claim result == @plain().memory.peak_trail
 
   @ordinary.peak_trail
+}
+
+// Sets a word of the scoreboard, and costs no cycles. No failure undoes it.
+pub fn Processor.set_scoreboard(edit self, address: Int, value: Int) fails BadAddress {
+  if not (0 <= address < @scoreboard.size) { fail :scoreboard(address) }
+  @scoreboard[address] = value
+}
+
+// Sets a word of ordinary memory, and costs no cycles. It's trailed as a `store` would be, so a
+// failure undoes it if it returns to a choice that's open now.
+pub fn Processor.set_memory(edit self, address: Int, value: Int) fails BadAddress {
+  if not (0 <= address < @ordinary.words.size) { fail :memory(address) }
+  _ = @ordinary.write(address, value)
 }
 
 spec fn is_solution_of(run: Run, solution: Solution) -> Bool {

@@ -72,6 +72,56 @@ test "a roster that's resumed has its best so far, and goes on to the cheapest" 
   expect last.words == [1, 3, 1, 0, 2, 3, 0] and last.cycles == 7_923
 }
 
+fn load_roster() -> Processor { load(roster, costs.flat_map(night => copy night[..])) }
+
+// The cost of each roster that's still to come, and the cycle at which it's found.
+fn remaining_rosters(edit processor: Processor) -> List<(Int, Int)> {
+  var found = List<(Int, Int)>()
+  while processor.next() is some(solution) { found.push((solution.registers[2], solution.cycles)) }
+  found
+}
+
+test "a roster that's given a bound skips those that are no cheaper" {
+  var processor = load_roster()
+  expect processor.run(2) is :paused
+  processor.set_scoreboard(0, 20)
+  expect processor.cycles == 2
+  expect remaining_rosters(edit processor) == [(19, 2_412), (16, 5_030), (15, 6_054)]
+  expect processor.cycles == 9_603
+}
+
+test "the roster overwrites a bound that's set before the first call" {
+  var processor = load_roster()
+  processor.set_scoreboard(0, 20)
+  expect processor.scoreboard == [20]
+  expect remaining_rosters(edit processor).size == 12 and processor.cycles == 11_472
+}
+
+test "a bound that's set after a solution is saved" {
+  var processor = load_roster()
+  expect processor.next() is not none
+  processor.set_scoreboard(0, 17)
+
+  processor = Processor.resume(processor.save())
+  expect processor.scoreboard == [17] and processor.solution_count == 1
+  first = processor.latest_solution else panic("no latest solution")
+  expect first.registers[2] == 38 and first.cycles == 159
+  expect remaining_rosters(edit processor) == [(16, 3_647), (15, 4_671)]
+  expect processor.cycles == 8_220
+}
+
+test "a cost that's set before the first choice holds for the whole search" {
+  var processor = load_roster()
+  expect processor.run(3) is :paused
+  processor.set_memory(1, 9)
+
+  found = remaining_rosters(edit processor)
+  expect found.size == 12 and found.last() == (15, 10_932)
+  last = processor.latest_solution else panic("no latest solution")
+  expect last.words == [3, 2, 1, 0, 2, 3, 0]
+  expect processor.cycles == 11_535 and processor.peak_trail() == 14
+}
+
 test "eight queens can be saved and resumed after every step" {
   set_time_limit(120s)
 

@@ -9,6 +9,14 @@ pub fn load(source: Str, input: [Int] = []) -> Processor {
   Processor(assemble(source), input, max_words: 10_000)
 }
 
+pub fn next_solution(edit processor: Processor) -> Solution? {
+  match processor.run(1_000_000) {
+    :solution(solution) => solution
+    :exhausted => none
+    :paused => fail StillRunning {}
+  }
+}
+
 pub fn solutions(source: Str, input: [Int] = []) -> List<Solution> {
   var processor = load(source, input), found = List<Solution>()
   loop {

@@ -2,18 +2,9 @@
 
 import backtrack { DoesNotFit, Processor, Solution, assemble }
 import crc
-import ./helpers { load }
+import ./helpers { load, next_solution }
 
 fn resumed(processor: Processor) -> Processor { Processor.resume(processor.save()) }
-
-// The limit on cycles is for a thorough run, which damages the programs.
-fn next_solution(edit processor: Processor) -> Solution? {
-  match processor.run(1_000_000) {
-    :solution(solution) => solution
-    :exhausted => none
-    :paused => fail helpers.StillRunning {}
-  }
-}
 
 test "a failure returns to a choice from before the save, and no word is trailed again" {
   var saved = load("""
