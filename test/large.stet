@@ -52,6 +52,31 @@ fn long_trail() -> Bool {
   solution.peak_trail == input.size and processor.memory() == input
 }
 
+// The host sets each of ten million words of memory and of scoreboard, under a choice. This would
+// never end if a call's time grew with their size.
+fn many_sets() -> Bool {
+  var processor = Processor(assemble("""
+    .memory cells 10000000
+    .scoreboard scores 10000000
+          choose back
+          fail
+    back: yield r0, [0]
+    """))
+
+  _ = processor.run(1)
+  values = List.filled_by(10_000_000, address => address + 1)
+  for address, value in values {
+    processor.set_memory(address, value)
+    processor.set_scoreboard(address, value)
+  }
+
+  if processor.memory() != values or processor.cycles != 1 { return false }
+  solution = processor.next() else return false
+  solution.peak_trail == values.size
+    and processor.memory().all(word => word == 0)
+    and processor.scoreboard == values
+}
+
 // Saves a million open choices, each with an entry on the trail, and resumes them.
 fn large_save() -> Bool {
   var processor = Processor(assemble("""
@@ -114,6 +139,7 @@ fn main() {
   if Processor(assemble(queens), [12]).count() != 14_200 { fail WrongAnswer { search: "queens" } }
   if not deep_choices() { fail WrongAnswer { search: "deep_choices" } }
   if not long_trail() { fail WrongAnswer { search: "long_trail" } }
+  if not many_sets() { fail WrongAnswer { search: "many_sets" } }
   if not large_save() { fail WrongAnswer { search: "large_save" } }
   if not long_program() { fail WrongAnswer { search: "long_program" } }
   if not large_count() { fail WrongAnswer { search: "large_count" } }

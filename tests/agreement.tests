@@ -1,7 +1,7 @@
 // Runs the same programs on the processor and on the plain model, and compares all that a host
 // sees.
 
-import backtrack { Fault, Outcome, Processor, assemble }
+import backtrack { BadAddress, Fault, Outcome, Processor, assemble }
 import crc
 import random
 import ./model { Model }
@@ -21,13 +21,17 @@ fn compare_call(edit processor: Processor, edit model: Model, budget: Int) -> Bo
   actual = Ending.outcome(processor.run(budget)) catch fault { :fault(fault) }
   expected = Ending.outcome(model.run(budget)) catch fault { :fault(fault) }
   expect actual == expected
+  compare_state(processor, model)
+  actual is not :fault(_) | :outcome(:exhausted)
+}
+
+fn compare_state(processor: Processor, model: Model) {
   expect processor.registers == model.registers and processor.memory() == model.memory
   expect processor.scoreboard == model.scoreboard and processor.depth() == model.choices.size
   expect processor.cycles == model.cycles and processor.trail_size() == model.trail_size()
   expect processor.peak_trail() == model.peak_trail
   expect processor.solution_count == model.solution_count
   expect processor.latest_solution == model.latest_solution
-  actual is not :fault(_) | :outcome(:exhausted)
 }
 
 // A line that seldom faults, so that a search gets deep. It has few registers and addresses, so
@@ -121,6 +125,36 @@ test "a search that's resumed at random points agrees with a model that never st
   }
 }
 
+// Sets a word in both. Some of the addresses are out of range.
+fn compare_set(edit processor: Processor, edit model: Model, edit rng: random.Rng) {
+  (address, value) = (rng.below(6) - 1, constants[rng.below(constants.size)])
+  var actual: BadAddress? = none, expected: BadAddress? = none
+  if rng.below(3) == 0 {
+    processor.set_scoreboard(address, value) catch error { actual = error }
+    model.set_scoreboard(address, value) catch error { expected = error }
+  } else {
+    processor.set_memory(address, value) catch error { actual = error }
+    model.set_memory(address, value) catch error { expected = error }
+  }
+
+  expect actual == expected
+  compare_state(processor, model)
+}
+
+test "a search whose host sets words, saves and resumes agrees with the model" (seed: u64) {
+  var rng = random.new(seed)
+  for program in [random_search(edit rng), random_search(edit rng), arbitrary_program(edit rng)] {
+    var processor = Processor(program, [5, 6, 7]), model = Model(program, [5, 6, 7])
+    for _ in 0..200 {
+      match rng.below(5) {
+        0 => processor = Processor.resume(processor.save())
+        1 | 2 => compare_set(edit processor, edit model, edit rng)
+        else => _ = compare_call(edit processor, edit model, rng.below(8))
+      }
+    }
+  }
+}
+
 const forgeries = [0, 1, 2, 3, 4, 15, 16, -1, 1 << 32, 1 << 56, Int.min_value(), Int.max_value()]
 
 // Changes a few of the words after the header, and mends the checksum.
@@ -157,6 +191,7 @@ test "a forged save is refused, or agrees with the model from there on" (seed: u
     expect processor.save() == bytes
     var model = Model.resume(bytes)
     for _ in 0..20 {
+      if rng.below(4) == 0 { compare_set(edit processor, edit model, edit rng) }
       is_going = compare_call(edit processor, edit model, 1 + rng.below(8))
       expect processor.registers[0] == 0
       processor = Processor.resume(processor.save())

@@ -1,7 +1,7 @@
 // A plain processor with no trail: each choice has a whole copy of the registers and memory. It
 // reads a program's or a save's bytes itself, and shares no code with the real one.
 
-import backtrack { Cause, Fault, Outcome, Solution }
+import backtrack { BadAddress, Cause, Fault, Outcome, Solution }
 
 // In the order of their bytes.
 type Opcode =
@@ -118,6 +118,17 @@ fn front_registers(edit words: List<Int>) -> [Int; 16] {
 
 pub fn Model.trail_size(self) -> Int { @choices.sum(choice => choice.written.size) }
 
+pub fn Model.set_scoreboard(edit self, address: Int, value: Int) {
+  if @scoreboard.get(address) is none { fail BadAddress.scoreboard(address) }
+  @scoreboard[address] = value
+}
+
+// The choices' copies are left alone, so a failure undoes it.
+pub fn Model.set_memory(edit self, address: Int, value: Int) {
+  if @memory.get(address) is none { fail BadAddress.memory(address) }
+  _ = @write(address, value)
+}
+
 pub fn Model.run(edit self, max_cycles: Int) -> Outcome {
   start = @cycles
   while not @is_exhausted and @cycles - start < max_cycles {
@@ -191,7 +202,7 @@ fn Model.step(edit self) -> List<Int>? {
   @cycles += 1
   match opcode {
     :load => @registers[a] = @memory[address]
-    :store => @store(address, ra)
+    :store => @cycles += Int(@write(address, ra))
     :load_score => @registers[a] = @scoreboard[address]
     :store_score => @scoreboard[address] = ra
     :jump => @pc = target
@@ -223,12 +234,13 @@ fn Model.step(edit self) -> List<Int>? {
   none
 }
 
-fn Model.store(edit self, address: Int, value: Int) {
+// Returns true if a trail would grow.
+fn Model.write(edit self, address: Int, value: Int) -> Bool {
   @memory[address] = value
-  if @choices.is_empty() or @choices[@choices.size - 1].written.has(address) { return }
+  if @choices.is_empty() or @choices[@choices.size - 1].written.has(address) { return false }
   @choices[@choices.size - 1].written.add(address)
-  @cycles += 1
   @peak_trail = max(@peak_trail, @trail_size())
+  true
 }
 
 fn Model.commit_to(edit self, depth: Int) {
