@@ -52,6 +52,17 @@ pub spec fn PlainProcessor.run(self, deadline: Int) -> Run {
   @step().run(deadline)
 }
 
+// The host's calls to set a word, which do nothing if they're refused.
+pub spec fn PlainProcessor.set_scoreboard(self, address: Int, value: Int) -> PlainProcessor {
+  if not (0 <= address < @scoreboard.size) { return self }
+  PlainProcessor { ..self, scoreboard: @scoreboard.with_item_at(address, value) }
+}
+
+pub spec fn PlainProcessor.set_memory(self, address: Int, value: Int) -> PlainProcessor {
+  if not (0 <= address < @memory.words.size) { return self }
+  PlainProcessor { ..self, memory: @memory.write(address, value) }
+}
+
 // Carries out one instruction, or returns to one choice.
 pub spec fn PlainProcessor.step(self) -> PlainProcessor {
   match @state {

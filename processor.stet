@@ -202,6 +202,16 @@ pub fn Processor.peak_trail(self) -> Size {
 
 // Sets a word of the scoreboard, and costs no cycles. No failure undoes it.
 pub fn Processor.set_scoreboard(edit self, address: Int, value: Int) fails BadAddress {
+  claim @plain() == (old self).plain().set_scoreboard(address, value)
+  claim succeeds == (0 <= address < old @scoreboard.size)
+  claim if succeeds {
+    @scoreboard == (old @scoreboard).with_item_at(address, value)
+      and @memory() == (old self).memory()
+  }
+
+  claim if fails error { error == :scoreboard(address) and identical(self, old self) }
+  claim never panics
+
   if not (0 <= address < @scoreboard.size) { fail :scoreboard(address) }
   @scoreboard[address] = value
 }
@@ -209,6 +219,15 @@ pub fn Processor.set_scoreboard(edit self, address: Int, value: Int) fails BadAd
 // Sets a word of ordinary memory, and costs no cycles. It's trailed as a `store` would be, so a
 // failure undoes it if it returns to a choice that's open now.
 pub fn Processor.set_memory(edit self, address: Int, value: Int) fails BadAddress {
+  claim @plain() == (old self).plain().set_memory(address, value)
+  claim succeeds == (0 <= address < (old self).memory().size)
+  claim if succeeds {
+    @memory() == (old self).memory().with_item_at(address, value) and @scoreboard == old @scoreboard
+  }
+
+  claim if fails error { error == :memory(address) and identical(self, old self) }
+  claim never panics
+
   if not (0 <= address < @ordinary.words.size) { fail :memory(address) }
   _ = @ordinary.write(address, value)
 }
