@@ -1,4 +1,5 @@
-// The rules in NOTES.md, as a search program's author relies on them, over any number of steps.
+// The rules in NOTES.md, as a search program's author relies on them, over any number of steps
+// and of words that the host sets.
 //
 // They're proved of the plain processor, which the real one is proved to match. So a mistake that
 // was made in both would still have to get past these.
@@ -15,67 +16,89 @@ pub spec fn is_at(now: PlainProcessor, opcode: Opcode) -> Bool {
   now.state is :running and now.fault() is none and now.code[now.pc].opcode == opcode
 }
 
-pub spec fn after(now: PlainProcessor, steps: Int) -> PlainProcessor {
-  decreases max(steps, 0)
+// The program takes a step, or the host sets a word. Each of those has an address and a value.
+pub spec type Move = step | set_scoreboard(Int, Int) | set_memory(Int, Int)
 
-  if steps <= 0 { now } else { after(now.step(), steps - 1) }
+pub spec fn moved(now: PlainProcessor, move: Move) -> PlainProcessor {
+  match move {
+    :step => now.step()
+    :set_scoreboard(address, value) => now.set_scoreboard(address, value)
+    :set_memory(address, value) => now.set_memory(address, value)
+  }
 }
 
-pub spec fn steps_in_run(now: PlainProcessor, deadline: Int) -> Int {
+pub spec fn after(now: PlainProcessor, moves: [Move]) -> PlainProcessor {
+  decreases moves.size
+
+  move = moves.first() else return now
+  after(moved(now, move), moves[1..])
+}
+
+pub spec fn steps_in_run(now: PlainProcessor, deadline: Int) -> [Move] {
   decreases (max(deadline - now.cycles, 0), Int(now.state is :running))
 
   // A run is nothing but steps, so the rules below cover all that a host's calls do.
-  claim result >= 0 and now.run(deadline).after == after(now, result)
+  claim now.run(deadline).after == after(now, result)
+  claim every move in result { move is :step }
 
-  if now.state is :exhausted or now.cycles >= deadline or now.fault() is not none { return 0 }
-  if now.yielded() is not none { 1 } else { 1 + steps_in_run(now.step(), deadline) }
+  if now.state is :exhausted or now.cycles >= deadline or now.fault() is not none { return [] }
+  if now.yielded() is not none {
+    [Move.step]
+  } else {
+    [Move.step] + steps_in_run(now.step(), deadline)
+  }
 }
 
-// Whether the program takes these steps without resuming or discarding its choice number `depth`,
-// and has then failed with that as its newest. It may do anything else on the way.
-pub spec fn fails_back_to(now: PlainProcessor, depth: Int, steps: Int) -> Bool {
-  decreases max(steps, 0)
+// Whether these moves neither resume nor discard choice number `depth`, and the program has then
+// failed with that as its newest. It and the host may do anything else on the way.
+pub spec fn fails_back_to(now: PlainProcessor, depth: Int, moves: [Move]) -> Bool {
+  decreases moves.size
 
-  if now.state is :failing and now.choices.size == depth { return steps == 0 }
-  steps > 0 and now.choices.size >= depth and fails_back_to(now.step(), depth, steps - 1)
+  has_failed = now.state is :failing and now.choices.size == depth
+  move = moves.first() else return has_failed
+  not (has_failed and move is :step)
+    and now.choices.size >= depth
+    and fails_back_to(moved(now, move), depth, moves[1..])
 }
 
-// No instruction, failure or commit alters a choice that stays open.
-proof fn step_keeps_choices(now: PlainProcessor, depth: Int) {
-  require 0 < depth <= min(now.choices.size, now.step().choices.size)
-  require now.state is not :failing or now.choices.size > depth
+// No instruction, failure, commit or set word alters a choice that stays open.
+proof fn move_keeps_choices(now: PlainProcessor, depth: Int, move: Move) {
+  require 0 < depth <= min(now.choices.size, moved(now, move).choices.size)
+  require move is not :step or now.state is not :failing or now.choices.size > depth
 
-  claim now.step().choices[..depth] == now.choices[..depth]
-  claim now.step().memory.snapshots[depth - 1].words == now.memory.snapshots[depth - 1].words
+  spec next = moved(now, move)
+
+  claim next.choices[..depth] == now.choices[..depth]
+  claim next.memory.snapshots[depth - 1].words == now.memory.snapshots[depth - 1].words
 }
 
-proof fn steps_keep_choices(now: PlainProcessor, depth: Int, steps: Int) {
-  require 0 < depth <= now.choices.size, fails_back_to(now, depth, steps)
-  decreases max(steps, 0)
+proof fn moves_keep_choices(now: PlainProcessor, depth: Int, moves: [Move]) {
+  require 0 < depth <= now.choices.size, fails_back_to(now, depth, moves)
+  decreases moves.size
 
-  spec failed = after(now, steps)
+  spec failed = after(now, moves)
 
   claim failed.state is :failing and failed.choices == now.choices[..depth]
   claim failed.memory.snapshots[depth - 1].words == now.memory.snapshots[depth - 1].words
 
-  if steps > 0 {
-    step_keeps_choices(now, depth)
-    steps_keep_choices(now.step(), depth, steps - 1)
+  if moves.first() is some(move) {
+    move_keeps_choices(now, depth, move)
+    moves_keep_choices(moved(now, move), depth, moves[1..])
   }
 }
 
 // The code after a `choose` runs first. When that fails, the alternative runs with exactly the
 // registers and memory that the `choose` had. The choice is then gone, so it isn't tried again.
-pub proof fn choose_tries_both_in_order(start: PlainProcessor, steps: Int) {
+pub proof fn choose_tries_both_in_order(start: PlainProcessor, moves: [Move]) {
   require is_at(start, :choose)
 
   spec first = start.step()
-  spec second = after(first, steps).step()
+  spec second = after(first, moves).step()
 
   claim first.state is :running and first.pc == start.pc + 1
   claim first.registers == start.registers and first.memory.words == start.memory.words
   claim first.choices.size == start.choices.size + 1
-  claim if fails_back_to(first, first.choices.size, steps) {
+  claim if fails_back_to(first, first.choices.size, moves) {
     second.state is :running
       and second.pc == start.code[start.pc].target
       and second.registers == start.registers
@@ -83,8 +106,8 @@ pub proof fn choose_tries_both_in_order(start: PlainProcessor, steps: Int) {
       and second.choices == start.choices
   }
 
-  if fails_back_to(first, first.choices.size, steps) {
-    steps_keep_choices(first, first.choices.size, steps)
+  if fails_back_to(first, first.choices.size, moves) {
+    moves_keep_choices(first, first.choices.size, moves)
   }
 }
 
@@ -126,12 +149,12 @@ pub proof fn pick_counts_upward(
   start: PlainProcessor,
   now: PlainProcessor,
   value: Int,
-  steps: Int,
+  moves: [Move],
 ) {
   require is_at(start, :pick), is_trying(start, now, value)
-  require fails_back_to(now, now.choices.size, steps)
+  require fails_back_to(now, now.choices.size, moves)
 
-  spec next = after(now, steps).step()
+  spec next = after(now, moves).step()
 
   claim if value + 1 < start.operands(start.code[start.pc]).x {
     is_trying(start, next, value + 1)
@@ -142,7 +165,7 @@ pub proof fn pick_counts_upward(
       and next.memory.words == start.memory.words
   }
 
-  steps_keep_choices(now, now.choices.size, steps)
+  moves_keep_choices(now, now.choices.size, moves)
 }
 
 // Only a failure or a commit removes a choice, and a failure removes at most one.
@@ -166,7 +189,7 @@ pub proof fn commit_only_discards(now: PlainProcessor) {
   claim now.step().registers == now.registers and now.step().memory.words == now.memory.words
 }
 
-// Nothing but `store_score` changes the scoreboard, so what it writes is never undone.
+// No step but `store_score` changes the scoreboard, so what it or the host writes is never undone.
 pub proof fn scoreboard_is_kept(now: PlainProcessor) {
   claim is_at(now, :store_score) or now.step().scoreboard == now.scoreboard
 }
@@ -196,6 +219,17 @@ pub proof fn search_never_ends_early(now: PlainProcessor) {
   }
 
   claim if now.fault() is not none { now.step() == now }
+}
+
+// Setting a word runs nothing, costs no cycles, and changes only memory, its trail or the
+// scoreboard. So a search that's over stays over. A fault is reported again too.
+pub proof fn setting_runs_nothing(now: PlainProcessor, move: Move) {
+  require move is not :step
+
+  spec next = moved(now, move)
+
+  claim next == PlainProcessor { ..now, memory: next.memory, scoreboard: next.scoreboard }
+  claim next.fault() == now.fault()
 }
 
 // A run with an earlier deadline either ends in the same way or pauses on the way there. So pausing
@@ -238,6 +272,19 @@ pub proof fn word_is_trailed_once(now: PlainProcessor, address: Int) {
   if stored is some(word) { write_grows_trail(before, word) }
 }
 
+// The same goes for a word that the host sets, and it isn't trailed again if the program stores it.
+pub proof fn set_word_is_trailed_once(now: PlainProcessor, word: Int, value: Int, address: Int) {
+  require 0 <= word < now.memory.words.size
+
+  spec before = now.memory.snapshots
+  spec later = now.set_memory(word, value).memory.snapshots
+
+  claim trail_size(later) == trail_size(before) + Int(is_first_write(before, word))
+  claim is_first_write(later, address) == (is_first_write(before, address) and word != address)
+
+  write_grows_trail(before, word)
+}
+
 proof fn write_grows_trail(snapshots: [Snapshot], address: Int) {
   claim trail_size(with_write(snapshots, address))
     == trail_size(snapshots) + Int(is_first_write(snapshots, address))
@@ -269,18 +316,21 @@ proof fn commit_never_grows_trail(snapshots: [Snapshot], depth: Int) {
 // How many choices and trail entries a processor holds.
 pub spec fn held(now: PlainProcessor) -> Int { now.choices.size + trail_size(now.memory.snapshots) }
 
-// A cycle adds at most one choice or one trail entry, so a limit on cycles is a limit on those too.
-pub proof fn cycles_limit_growth(now: PlainProcessor, steps: Int) {
-  decreases max(steps, 0)
+// A cycle adds at most one choice or one trail entry, and so does setting a word of memory. So a
+// limit on those two is a limit on what the processor holds.
+pub proof fn cycles_limit_growth(now: PlainProcessor, moves: [Move]) {
+  decreases moves.size
 
-  claim held(after(now, steps)) - held(now) <= after(now, steps).cycles - now.cycles
+  claim held(after(now, moves)) - held(now)
+    <= after(now, moves).cycles - now.cycles + moves.count(move => move is :set_memory(_, _))
 
-  if steps > 0 {
+  if moves.first() is some(move) {
     prove held(now.step()) - held(now) <= now.step().cycles - now.cycles by {
       word_is_trailed_once(now, 0)
     }
 
-    cycles_limit_growth(now.step(), steps - 1)
+    if move is :set_memory(address, _) { write_grows_trail(now.memory.snapshots, address) }
+    cycles_limit_growth(moved(now, move), moves[1..])
   }
 }
 
@@ -356,6 +406,13 @@ pub proof fn run_stays_sound(now: PlainProcessor, deadline: Int) {
   if now.state is not :exhausted and now.cycles < deadline and now.fault() is none {
     run_stays_sound(now.step(), deadline)
   }
+}
+
+// So a save that's made after a word was set can be resumed, and holds the new value.
+pub proof fn setting_stays_sound(now: PlainProcessor, move: Move) {
+  require is_sound(now), move is not :step
+
+  claim is_sound(moved(now, move))
 }
 
 // What a host can see or run depends only on the plain processor, and resuming gives back the same
