@@ -281,8 +281,6 @@ pub proof fn set_word_is_trailed_once(now: PlainProcessor, word: Int, value: Int
 
   claim trail_size(later) == trail_size(before) + Int(is_first_write(before, word))
   claim is_first_write(later, address) == (is_first_write(before, address) and word != address)
-
-  write_grows_trail(before, word)
 }
 
 proof fn write_grows_trail(snapshots: [Snapshot], address: Int) {
