@@ -49,6 +49,7 @@ demo/ has eight queens, a sudoku, and a roster that's improved by branch and bou
 | `run(max_cycles)` | The same, but returns `:solution(s)`, `:exhausted`, or `:paused` once the cycles are spent. `run(1)` is a single step. |
 | `registers`, `memory()`, `scoreboard`, `cycles`, `peak_trail()`, `trail_size()`, `depth()` | Read the processor between calls. `depth()` is the number of open choices. |
 | `solution_count`, `latest_solution` | How many solutions it has yielded, and the latest just as it was handed over, or none. Both outlast a failure, a fault and the end of the search. |
+| `set_scoreboard(address, value)`, `set_memory(address, value)` | Set a word of the scoreboard, or of ordinary memory. They work at any time between calls, and cost no cycles. |
 | `save()` | Returns the whole processor as bytes. It works at any time between calls, changes nothing and costs no cycles. |
 | `Processor.resume(bytes, max_words)` | Checks a save, and returns a processor that carries on from it. The limit is optional. |
 
@@ -56,13 +57,52 @@ There are no limits unless you set them, and running out of memory stops the hos
 that you don't trust, pass `max_words`, which covers its memory and scoreboard, and limit its cycles
 over all calls, as in `processor.run(limit - processor.cycles)`. A fresh budget for each call isn't
 enough, since choices can pile up from one solution to the next. A cycle adds at most one choice, of
-168 bytes, or one trail entry, of 16.
+168 bytes, or one trail entry, of 16. A call of `set_memory` adds at most one entry.
 
 A long search needs more cycles than its host has memory for choices, so a limit on cycles won't do.
 Run it in short slices, such as `run(10_000)`, and read `depth()` and `trail_size()` after every
 call, whether it paused or found a solution. Stop if `168 * depth() + 16 * trail_size()` is over
 your limit in bytes. That slice added at most 10,000 choices and entries, or 1.7 MB. The lists that
 hold them keep room to grow and don't shrink, so set the limit well below the memory that you have.
+
+## Setting a word
+If you already have a roster that costs 20, this has demo/roster.asm skip those that are no cheaper.
+It keeps the cost to beat in word 0 of the scoreboard.
+
+```stet
+import local/backtrack { Processor, assemble }
+
+const source: Str = embed "roster.asm"
+
+fn improve(costs: [Int], bound: Int) {
+  var processor = Processor(assemble(source), costs, max_words: 1000)
+
+  // The first two instructions set the cost to beat, and would overwrite a bound that came sooner.
+  _ = processor.run(2)
+  processor.set_scoreboard(0, bound)
+  for solution in take processor {
+    Console.print("{solution.words} costs {solution.registers[2]}")
+  }
+}
+```
+
+On the demo's costs, a bound of 20 leaves 3 of its 12 rosters, which cost 19, 16 and 15. Set a later
+bound just after a solution. At a pause, the program may already have passed a roster by the old
+bound, and would then yield it and overwrite yours with its cost.
+
+The host sees the new value at once, the program carries on from there, and a save holds it. No
+instruction runs, and no other word, register or solution changes. A fault is reported again, and a
+search that's over stays over.
+
+**A failure undoes `set_memory` just as it would a `store`,** if it returns to a choice that was
+open when the word was set. Asking for the next solution is a failure too. So for a value to last
+the whole search, set it while `depth()` is 0, or keep it on the scoreboard. The word is trailed as
+a stored one is, which can raise the peak trail. Trailing it costs no cycle, but a later failure or
+commit pays for its entry as for any other.
+
+An address that's out of range fails with `BadAddress.memory(address)` or
+`BadAddress.scoreboard(address)`, which prints as `address 2 is outside memory` or `address 0 is
+outside the scoreboard`. That changes nothing and isn't a fault, so the search can go on.
 
 ## Saving and resuming
 This host saves after each billion cycles, and carries on from its save if it's started again.
@@ -100,8 +140,8 @@ fn search(path: Path, costs: [Int]) {
 
 **Solutions that were found since the last save will come again** after a restart, with the same
 `solution_count`, so a host can tell which it has had. A fault is reported again, and a search
-that was over stays over. The same program and input, run to the same point, always give the same
-bytes.
+that was over stays over. The same program and input, run to the same point with the same words set
+on the way, always give the same bytes.
 
 | Resuming fails with | If |
 |-|-|
@@ -211,27 +251,38 @@ Saving and resuming take time in proportion to the save. A million choices and a
 entries make 184 MB, and take about 0.2 s each way. The bytes are held in memory beside the
 processor, so leave room for both. Keeping the latest solution costs a search one more copy of each.
 
+The time to set a word doesn't grow with the size of memory.
+
 `assemble` takes linear time, and reads a million lines in under a second.
 
 ## What's proved, and what's tested
 **Proved: the processor does just what a plain one does.** plain_processor.stet and
 plain_memory.stet define a processor that has no trail, and copies all of memory at each choice. For
 every program and input, `run` and `next` give its solutions, faults and counts, and leave its
-registers, memory, scoreboard, choices and latest solution. The claims are in processor.stet.
+registers, memory, scoreboard, choices and latest solution. `set_scoreboard` and `set_memory` match
+it too. The claims are in processor.stet.
 
 **Proved of the plain processor** in proved.stet, and so true of the real one:
 - A failure puts the registers and memory back exactly as they were at the newest remaining choice,
   apart from the register that a pick sets. That holds whatever ran in between, including newer
-  choices and their commits.
+  choices and their commits, and whatever words the host set.
 - The code after a `choose` runs first, and its alternative once, when that fails. A `pick` hands
   out its numbers from the lowest up, each once. Only a failure or a commit removes a choice.
 - A commit discards just the choices that it names, and changes no value.
-- Only `store_score` changes the scoreboard, and r0 is always 0.
-- A word is trailed at most once between choice operations, and a cycle adds at most one choice or
-  one trail entry.
+- Only `store_score` and `set_scoreboard` change the scoreboard, and r0 is always 0.
+- A word is trailed at most once between choice operations, whether the program or the host writes
+  it. A cycle adds at most one choice or one trail entry, and so does `set_memory`.
 - Each yield is counted and becomes the latest solution, and nothing else changes either.
 - Pausing changes no solution, fault or count.
 - A search is only over after a failure with no choice open. A fault changes nothing.
+
+**Proved of setting a word** in processor.stet and proved.stet:
+- Just afterward, it has that value, and every other word of memory and the scoreboard is as it was.
+- A call is refused just if its address is out of range. It then changes nothing, and its error has
+  that address and says which memory it missed. Neither call panics.
+- It changes no register, choice, cycle count or latest solution, nor the count of solutions. A
+  fault is reported again, and a search that's over stays over.
+- The rules for saves below still hold afterward, so a save holds the new value.
 
 **Proved of saves** in saving.stet and proved.stet. plain_save.stet says what one holds.
 - Resuming a save gives back the same plain processor, if it's within `max_words` and below 2^62
@@ -272,7 +323,8 @@ reports one guard too, which the claims above rule out.
 
 **Only tested:** the bytes and errors that `assemble` gives, which byte stands for which opcode, the
 reason that loading or resuming gives for a refusal, that a save is laid out as the table above
-says, and the messages. Random programs, resumed searches and forged saves are also run side by side
-with a separate model in tests/, which reads the bytes itself. A host like the one above is run
-through simulated crashes. test/large.stet tries a million open choices and their save, ten million
-trailed words, 300,000 instructions and a chain of a million constants.
+says, and the messages. Random programs, set words, resumed searches and forged saves are also run
+side by side with a separate model in tests/, which reads the bytes itself. A host like the one that
+saves above is run through simulated crashes. test/large.stet tries a million open choices and their
+save, ten million trailed words, twenty million set words, 300,000 instructions and a chain of a
+million constants.
