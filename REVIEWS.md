@@ -1,0 +1,39 @@
+# Reviews
+
+## 2027-01-08, at 4b96a6c: no bug found
+I tried the package from a separate host, added by `stet add`.
+- 20,000 random programs ran beside a new model, with pauses, set words, saves and resumes between
+  steps. The programs' bytes, the solutions, faults and counts, and the saves' bytes all agreed.
+- About 96,000 saves were forged with a right checksum. Each was refused or ran as the model did.
+  One roster save was cut at every length and had each bit flipped, and was always refused.
+- The roster demo matched brute force on 300 tables of costs with bounds, many of them full of ties.
+  The ticket's three roster cases, and the counts for 1 to 9 queens, were right.
+- About 90 odd sources, with signs, hexadecimal, extreme numbers, CR LF, a byte order mark,
+  non-ASCII text and names like mnemonics, were assembled or refused as the documents say.
+- A million lines or terms assembled in under a second. Setting 1,000 words took the same time with
+  a thousand words of memory as with 200 million. Five million choices took 169 bytes each.
+
+### For the owner to decide
+None of these breaks a rule, but each can leave a planner with the wrong roster and no warning. They
+use demo/roster.asm on the demo's costs.
+1. **A cost that's changed during a search can be undone partway.** Run 4 cycles, and set memory
+   word 1 to 9. The last roster is [1, 3, 1, 0, 2, 3, 0], said to cost 15, though it costs 22 by the
+   new table. One cycle sooner, as in the ticket's case 3, the change lasts. A word that's set just
+   after a solution, with a choice open, is undone before any instruction reads it, and still adds
+   a cycle to the search. This is the open question in NOTES.md. Should a set word outlast failures?
+2. **A bound can replace a better one, and README.md doesn't warn of it.** It says to set a later
+   bound just after a solution. Make cost 3 (from 0) a 2, take 12 rosters, the last costing 15, and
+   then save, resume and set scoreboard word 0 to 20. It yields rosters that cost 18 and 16, so
+   the search ends with 16 as its latest solution. A host that sets its bound on every restart would
+   do this. Should README.md say to set the lower of the bound and `scoreboard[0]`?
+3. **A bound that's set at a pause can be lost,** as README.md says. Set 20 at cycle 150, and it
+   yields all of its usual 12 rosters, from 38 down. Should the demo guard against that?
+4. **An address in a product or a register escapes the check for the wrong memory,** as the owner's
+   rule says. With `store r2, [1 * best]` on line 36, or `set r4, best` and `store r2, [r4]`, it
+   yields 984 rosters, the last costing 26.
+5. **A forged save is believed,** as README.md says. One with a bound of 0 and a right checksum
+   resumes, and ends with no roster.
+
+Two hazards that the owner has already accepted are still there. Committing 100,000 nested choices
+one by one took 5 billion cycles and 8 s. With a loose `max_words`, a program of 16 bytes took 3 GB
+to save and resume.
