@@ -272,45 +272,45 @@ it too. The claims are in processor.stet.
 - Only `store_score` and `set_scoreboard` change the scoreboard, and r0 is always 0.
 - A word is trailed at most once between choice operations, whether the program or the host writes
   it. A cycle adds at most one choice or one trail entry, and so does `set_memory`.
-- Each yield is counted and becomes the latest solution, and nothing else changes either.
+- Each yield is counted and becomes the latest solution. Only a yield changes that count or that
+  solution.
 - Pausing changes no solution, fault or count.
 - A search is only over after a failure with no choice open. A fault changes nothing.
 
 **Proved of setting a word** in processor.stet and proved.stet:
 - Just afterward, it has that value, and every other word of memory and the scoreboard is as it was.
+  A later failure can still undo a word of memory.
 - A call is refused just if its address is out of range. It then changes nothing, and its error has
   that address and says which memory it missed. Neither call panics.
-- It changes no register, choice, cycle count or latest solution, nor the count of solutions. A
-  fault is reported again, and a search that's over stays over.
+- The call itself changes no register, choice, cycle count or latest solution, nor the count of
+  solutions. A fault is reported again, and a search that's over stays over.
 - The rules for saves below still hold afterward, so a save holds the new value.
 
 **Proved of saves** in saving.stet and proved.stet. plain_save.stet says what one holds.
-- Resuming a save gives back the same plain processor, if it's within `max_words` and below 2^62
-  cycles, and one that's over either is refused. So a search that's saved and resumed, at any points
-  and any number of times, does just what it would have done.
-- A save's bytes depend only on the plain processor, so not on any pause, and are within the size
-  above.
+- A search that's saved and resumed, at any points and any number of times, does just what it would
+  have done. Its save is refused just if it needs more than `max_words`, or has run 2^62 cycles or
+  more.
+- A save's bytes don't depend on any earlier pause or resume, and are within the size above.
 - A save that's cut short, lengthened or changed in any one byte is refused. Wider damage is left to
   the checksum, which could miss it by chance.
-- Any bytes that are accepted, even forged ones, give a processor that matches a plain one, has 0 in
-  r0 now and in each choice, and has a program that loading would accept. So the rules above hold
-  from there on.
+- Any bytes that are accepted, even forged ones, give a processor that keeps the rules above from
+  there on, with a program that loading would accept. That doesn't mean that a real search reached
+  its values or counts.
 - Saving and resuming never panic, and always end.
 
 **Proved of bad input.** Loading accepts just the bytes that are well formed and fit, and reads each
-field from its place. Loading and `assemble` never panic, and they and `run` always end. The
-processor and its memory always have the same number of choices open, and `run` and `next` never
-panic, except at the two checks below.
+field from its place. Loading and `assemble` never panic, and they and `run` always end. `run` and
+`next` never panic, except at the two checks below.
 
-**Proved of the check for the wrong memory.** Given the names that the assembler found in a sum, its
-counts are exact, a constant's are refused just if one doesn't fit a word, and the check refuses
-just the sources in which an address counts for the wrong memory. Finding those names with their
-signs and counts, which memory an instruction uses, and the error and line that are reported are
-only tested, on drawn sums and constants.
+**Partly proved: an address that names the wrong memory is refused.** Given the names in a sum, its
+counts are proved exact, and so are the checks that an address's count is 0 and that a constant's
+counts fit a word. The rest is only tested: that `assemble` finds each name and its sign, applies
+those checks to every address and constant, picks the right memory, and reports the right line.
 
 **Checked at run time.** `run` and `next` can panic in two places, which `stet add` reports: if 2^32
-choices would be open, which takes over 700 GB, and if the cycle count would reach 2^63. It
-reports one guard too, which the claims above rule out.
+choices would be open, which takes over 700 GB, and if the cycle count would reach 2^63. It isn't
+proved that the check on cycles passes every lower count. `stet add` reports one guard too, which is
+proved never to fail.
 
 **Where the proofs stop.**
 - They don't cover running out of memory, or how much time or memory a call takes. `stet add`
