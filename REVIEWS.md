@@ -37,3 +37,43 @@ use demo/roster.asm on the demo's costs.
 Two hazards that the owner has already accepted are still there. Committing 100,000 nested choices
 one by one took 5 billion cycles and 8 s. With a loose `max_words`, a program of 16 bytes took 3 GB
 to save and resume.
+
+## 2027-01-08, at 931752a: one bug, in the roster demo, and none in the package
+I used a separate host again, and looked where the review above didn't.
+- 300,000 random sources, most with a character or two changed, ran beside a new model of the
+  assembler. It agreed on the bytes of each that was accepted, and the line of each refusal.
+- 20,000 programs full of extreme words were run, set, saved and resumed in a native host, a
+  JavaScript one and a Wasm one. All three ended with the same saves.
+- README.md's host that saves ran 12 queens in slices of 2 million cycles, and was killed 49 times
+  in all. Some runs saved through a link, and some had two hosts on one file. None missed a
+  solution or ended with a different save. A cut or empty file was refused, and the checksum is xz's.
+- The sudoku demo matched brute force on 600 grids, with 0 to 1,085 answers each. The counts for 10
+  to 12 queens were right. The roster demo was given huge costs, and tables of the wrong size.
+- A fault comes through `for`, `list`, `count` and `last`. The compiler refuses a host that sets a
+  word or reads the processor during or after a `for` that takes it. Reading and setting words
+  between single steps stayed fast with 50 million words.
+
+### Bug: a huge cost makes the roster demo pick the very shift that it should avoid
+- **Input.** Run demo/roster.asm on the demo's costs, with cost 4 (from 0) changed to
+  `Int.max_value()`, as a planner might to say that Ann can't work on Tuesday. The program's header
+  allows any cost "from 0 up".
+- **Right answer.** The last roster is [1, 3, 1, 0, 2, 3, 0], which costs 15 and doesn't use that
+  shift. Brute force agrees. The header also says that each roster is cheaper than the one before,
+  and has its cost in r2.
+- **What it did.** After a roster that costs 19, it yields four that give Tuesday to Ann, and never
+  the one that costs 15. The last is [1, 0, 3, 0, 2, 3, 1], with -9223372036854775792 in r2. There's
+  no fault. That value gives a wrong answer in each of places 4 to 27, and none in the first night's.
+
+The processor does what README.md says here, so only hosts that use or copy the demo are hurt.
+
+### For the owner to decide
+The five questions above are still open. These two break no rule, but give no warning.
+1. **README.md's host that saves ignores new costs if an old save is there.** Let it finish on the
+   demo's costs, change cost 1 to 9, and call it with the same path. It prints `So far: [1, 3, 1, 0,
+   2, 3, 0]` and succeeds, though that roster now costs 22, and [3, 2, 1, 0, 2, 3, 0] costs 15.
+   Should README.md say to use a new path for each input?
+2. **An input that's too long runs into a program's working memory.** Loading only checks it against
+   all of memory. Give the roster demo nine nights, its own and then its first two again, and it
+   ends with a roster for seven that costs 17, though their cheapest costs 15. Give the sudoku demo
+   its puzzle and a newline, converted as `cells` does, and it ends with no solution and no error.
+   Should a program be able to say how long its input is?
