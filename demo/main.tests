@@ -81,6 +81,23 @@ fn remaining_rosters(edit processor: Processor) -> List<(Int, Int)> {
   found
 }
 
+test "a shift with a huge cost is avoided" {
+  var minds = costs.flat_map(night => copy night[..])
+  minds[4] = Int.max_value()
+  found = solve(roster, minds)
+  expect found.map(solution => solution.registers[2])
+    == [38, 37, 36, 34, 33, 32, 27, 25, 20, 19, 16, 15]
+  expect found.last()?.words == [1, 3, 1, 0, 2, 3, 0]
+}
+
+test "a roster is only yielded if its total is below 2^63 - 1" {
+  [only] = solve(roster, List.filled(28, 1317624576693539400)) else panic("not one roster")
+  expect only.words == [0, 1, 0, 1, 2, 3, 2] and only.registers[2] == 9223372036854775800
+  for cost in [1317624576693539401, 4611686018427387904] {
+    expect solve(roster, List.filled(28, cost)).is_empty()
+  }
+}
+
 test "a roster that's given a bound skips those that are no cheaper" {
   var processor = load_roster()
   expect processor.run(2) is :paused
