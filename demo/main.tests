@@ -1,3 +1,4 @@
+import random
 import system { FakeLog, FakeStdout }
 
 // Owned text, so that a thorough run doesn't damage a search into one that never ends.
@@ -22,25 +23,59 @@ test "a sudoku has its one answer, or none if its clues clash" {
   expect solve(sudoku, [5, 5]).is_empty()
 }
 
-// Tries every way to fill the week.
-fn cheapest_roster(minds: [Int]) -> Int {
-  var cheapest = Int.max_value()
-  for number in 0..1 << 14 {
-    week = List.filled_by(7, night => (number >> (2 * night)) & 3)
-    if 6.any_below(night => week[night] == week[night + 1]) { continue }
-    if 4.any_below(person => week.count(worker => worker == person) > 2) { continue }
-    cheapest = min(cheapest, List.filled_by(7, night => minds[4 * night + week[night]]).sum())
+// Every way to fill the week, in the order that the demo tries them.
+const weeks: List<List<Int>> =
+  List.filled_by(1 << 14, number => week_of(number)).filter(week => is_allowed(week))
+
+fn week_of(number: Int) -> List<Int> {
+  List.filled_by(7, night => (number >> (12 - 2 * night)) & 3)
+}
+
+fn is_allowed(week: [Int]) -> Bool {
+  not 6.any_below(night => week[night] == week[night + 1])
+    and not 4.any_below(person => week.count(worker => worker == person) > 2)
+}
+
+// Each week whose true total is below the bound and below that of every earlier week, with that
+// total.
+fn improvements(minds: [Int], bound: Int = Int.max_value()) -> List<(List<Int>, Int)> {
+  var found = List<(List<Int>, Int)>(), cheapest = bound
+  for week in weeks {
+    var total = i128(0)
+    for night, person in week { total += minds[4 * night + person] }
+    if total < cheapest {
+      cheapest = Int(total)
+      found.push((week, cheapest))
+    }
   }
 
-  cheapest
+  found
+}
+
+fn rosters(minds: [Int]) -> List<(List<Int>, Int)> {
+  solve(roster, minds).map(solution => (solution.words, solution.registers[2]))
 }
 
 test "the last roster is the cheapest of all" {
   for minds in [costs.flat_map(night => copy night[..]), List.filled(28, 1)] {
-    found = solve(roster, minds).map(solution => solution.registers[2])
-    expect found.last() == cheapest_roster(minds)
-    for at in 1..found.size { expect found[at] < found[at - 1] }
+    expect rosters(minds) == improvements(minds)
   }
+}
+
+// Small costs, and from none to all of them near a share of 2^63, so that totals tie, fall just on
+// either side of the limit, and pass it more than once.
+fn drawn_costs(edit rng: random.Rng) -> List<Int> {
+  (large_in_four, shares) = (rng.below(5), 1 + rng.below(8))
+  List.filled_by(28, _ => {
+    if rng.below(4) >= large_in_four { return rng.below(10) }
+    Int.max_value() / (1 + rng.below(shares)) - rng.below(10)
+  })
+}
+
+test "for any costs, each roster has its true total, and the last is the cheapest" (seed: u64) {
+  var rng = random.new(seed)
+  minds = drawn_costs(edit rng)
+  expect rosters(minds) == improvements(minds)
 }
 
 test "the roster takes 12 solutions and 11,472 cycles on the demo's costs" {
