@@ -28,6 +28,8 @@
 11. A forged save is refused, or gives a processor that keeps all of these rules from there on.
 12. Just after the host sets a word, it has that value, and every other word is as it was.
 13. A call to set a word that's refused changes nothing.
+14. With no bound, and any costs from 0 up, the roster demo's last roster is the cheapest of all
+    whose totals are below 2^63 - 1, and each is yielded with its true cost.
 
 ## Other rules
 - Program order means that the code after a `choose` runs first, and then the alternative that it

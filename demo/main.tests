@@ -78,11 +78,11 @@ test "for any costs, each roster has its true total, and the last is the cheapes
   expect rosters(minds) == improvements(minds)
 }
 
-test "the roster takes 12 solutions and 11,472 cycles on the demo's costs" {
+test "the roster takes 12 solutions and 12,726 cycles on the demo's costs" {
   var processor = Processor(assemble(roster), costs.flat_map(night => copy night[..]))
   var found = List<Int>()
   while processor.next() is some(solution) { found.push(solution.registers[2]) }
-  expect found.size == 12 and found.last() == 15 and processor.cycles == 11_472
+  expect found.size == 12 and found.last() == 15 and processor.cycles == 12_726
 }
 
 test "a roster that's resumed has its best so far, and goes on to the cheapest" {
@@ -95,16 +95,16 @@ test "a roster that's resumed has its best so far, and goes on to the cheapest" 
   expect processor.solution_count == 5 and processor.scoreboard == [33]
   fifth = processor.latest_solution else panic("no latest solution")
   expect fifth.words == [0, 1, 0, 2, 3, 2, 3] and fifth.registers[2] == 33
-  expect fifth.cycles == 560 and fifth.peak_trail == 14
+  expect fifth.cycles == 606 and fifth.peak_trail == 14
 
   var found = List<Int>()
   while processor.next() is some(solution) { found.push(solution.registers[2]) }
-  expect found == [32, 27, 25, 20, 19, 16, 15] and processor.cycles == 11_472
+  expect found == [32, 27, 25, 20, 19, 16, 15] and processor.cycles == 12_726
 
   processor = Processor.resume(processor.save())
-  expect processor.next() is none and processor.cycles == 11_472 and processor.solution_count == 12
+  expect processor.next() is none and processor.cycles == 12_726 and processor.solution_count == 12
   last = processor.latest_solution else panic("no latest solution")
-  expect last.words == [1, 3, 1, 0, 2, 3, 0] and last.cycles == 7_923
+  expect last.words == [1, 3, 1, 0, 2, 3, 0] and last.cycles == 8_761
 }
 
 fn load_roster() -> Processor { load(roster, costs.flat_map(night => copy night[..])) }
@@ -133,20 +133,26 @@ test "a roster is only yielded if its total is below 2^63 - 1" {
   }
 }
 
+test "a total that's truly negative isn't taken for one that wrapped" {
+  var minds = costs.flat_map(night => copy night[..])
+  minds[2] = -50
+  expect rosters(minds) == improvements(minds)
+}
+
 test "a roster that's given a bound skips those that are no cheaper" {
   var processor = load_roster()
   expect processor.run(2) is :paused
   processor.set_scoreboard(0, 20)
   expect processor.cycles == 2
-  expect remaining_rosters(edit processor) == [(19, 2_412), (16, 5_030), (15, 6_054)]
-  expect processor.cycles == 9_603
+  expect remaining_rosters(edit processor) == [(19, 2_678), (16, 5_586), (15, 6_726)]
+  expect processor.cycles == 10_691
 }
 
 test "the roster overwrites a bound that's set before the first call" {
   var processor = load_roster()
   processor.set_scoreboard(0, 20)
   expect processor.scoreboard == [20]
-  expect remaining_rosters(edit processor).size == 12 and processor.cycles == 11_472
+  expect remaining_rosters(edit processor).size == 12 and processor.cycles == 12_726
 }
 
 test "a bound that's set after a solution is saved" {
@@ -157,9 +163,9 @@ test "a bound that's set after a solution is saved" {
   processor = Processor.resume(processor.save())
   expect processor.scoreboard == [17] and processor.solution_count == 1
   first = processor.latest_solution else panic("no latest solution")
-  expect first.registers[2] == 38 and first.cycles == 159
-  expect remaining_rosters(edit processor) == [(16, 3_647), (15, 4_671)]
-  expect processor.cycles == 8_220
+  expect first.registers[2] == 38 and first.cycles == 173
+  expect remaining_rosters(edit processor) == [(16, 4_059), (15, 5_199)]
+  expect processor.cycles == 9_164
 }
 
 test "a cost that's set before the first choice holds for the whole search" {
@@ -168,10 +174,10 @@ test "a cost that's set before the first choice holds for the whole search" {
   processor.set_memory(1, 9)
 
   found = remaining_rosters(edit processor)
-  expect found.size == 12 and found.last() == (15, 10_932)
+  expect found.size == 12 and found.last() == (15, 12_134)
   last = processor.latest_solution else panic("no latest solution")
   expect last.words == [3, 2, 1, 0, 2, 3, 0]
-  expect processor.cycles == 11_535 and processor.peak_trail() == 14
+  expect processor.cycles == 12_803 and processor.peak_trail() == 14
 }
 
 test "eight queens can be saved and resumed after every step" {
@@ -198,7 +204,7 @@ test "eight queens can be saved and resumed after every step" {
 test "the roster is refused if it keeps its best cost with a plain store" {
   _ = assemble(roster.replace("store_score r2, [best]", "store r2, [best]")) catch error {
     expect "{error}"
-      == "line 36: '[best]' is on the scoreboard, and this instruction uses ordinary memory"
+      == "line 40: '[best]' is on the scoreboard, and this instruction uses ordinary memory"
     return
   }
 

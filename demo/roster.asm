@@ -2,7 +2,8 @@
 ; a row, or more than two in all. The input is how much each person minds each night, from 0 up,
 ; with a row for each night.
 ;
-; Each roster that it yields is cheaper than the one before, and has its cost in r2. The cost to
+; Each roster that it yields is cheaper than the one before, and has its true total in r2. It never
+; yields one whose total is 2^63 - 1 or more, so a cost of 2^63 - 1 rules a shift out. The cost to
 ; beat is on the scoreboard, since a failure would erase it anywhere else.
 
 .const nights 7
@@ -25,8 +26,11 @@ night:  pick  r3, r0, people
 
         mul   r4, r1, people
         load  r4, [costs + r4 + r3]
+        or    r6, r2, r4
         add   r2, r2, r4
-        load_score r4, [best]
+        bge   r2, 0, fits
+        bge   r6, 0, reject     ; The sum is negative and neither part was, so it passed 2^63 - 1.
+fits:   load_score r4, [best]
         bge   r2, r4, reject
 
         store r3, [roster + r1]
