@@ -211,6 +211,22 @@ test "the roster is refused if it keeps its best cost with a plain store" {
   expect false
 }
 
+fn refusal_of(source: Text, input: [Int]) -> Text? {
+  _ = load(source, input) catch error { return "{error}" }
+  none
+}
+
+test "the demos refuse an input of the wrong length" {
+  week = costs.flat_map(night => copy night[..])
+  expect refusal_of(roster, week + week[..8]) == "the input has 36 words, and the program takes 28"
+  expect refusal_of(roster, week[..24]) == "the input has 24 words, and the program takes 28"
+  expect refusal_of(roster, List.filled(100, 1))
+    == "the input has 100 words, and the program takes 28"
+  expect refusal_of(sudoku, cells("{puzzle}\n"))
+    == "the input has 82 words, and the program takes 81"
+  expect refusal_of(queens, [8, 8]) == "the input has 2 words, and the program takes 1"
+}
+
 test "the demo prints its answers" {
   var stdout = FakeStdout.new()
   code = with Console = edit stdout, Log = FakeLog.new() { main() }
