@@ -227,6 +227,20 @@ test "the demos refuse an input of the wrong length" {
   expect refusal_of(queens, [8, 8]) == "the input has 2 words, and the program takes 1"
 }
 
+const files: [(Str, Str)] = embed "../demo/"
+
+test "every program in this folder starts on just one length of input" {
+  var accepted = List<(Text, Int)>()
+  for (name, source) in files {
+    if not name.ends_with(".asm") { continue }
+    for size in 0..200 {
+      if refusal_of(source, List.filled(size, 1)) is none { accepted.push((name, size)) }
+    }
+  }
+
+  expect accepted == [("queens.asm", 1), ("roster.asm", 28), ("sudoku.asm", 81)]
+}
+
 test "the demo prints its answers" {
   var stdout = FakeStdout.new()
   code = with Console = edit stdout, Log = FakeLog.new() { main() }
