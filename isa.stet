@@ -6,14 +6,19 @@
 //                of instructions
 //   instruction  a byte each for the opcode and the registers a, b and c, then the target as a u32,
 //                and the constant as an i64
+//
+// A program that declares its input begins with "BTPI" instead, and ends with 8 more bytes, which
+// are the words of input as a u64.
 
 must not panic
 
 pub const register_count = 16
 
 const magic = "BTP1"
+const magic_with_input = "BTPI"
 const header_size = 16
 const instruction_size = 16
+const trailer_size = 8
 
 pub type Register = u8 where it < register_count
 
@@ -72,7 +77,12 @@ pub data Instruction {
   constant: Int = 0,
 }
 
-pub data Program { memory_size: u32, scoreboard_size: u32, code: List<Instruction> }
+pub data Program {
+  memory_size: u32,
+  scoreboard_size: u32,
+  code: List<Instruction>,
+  input_size: u32? = none,  // If it's declared.
+}
 
 // Why some bytes aren't a program. The number is the position of the instruction, from 0.
 pub type Malformed =
@@ -82,6 +92,7 @@ pub type Malformed =
   | unknown_register(Size)
   | writes_r0(Size)
   | bad_target(Size)
+  | bad_input_size
 
 pub Malformed is Shown {
   fn text(self) -> Text {
@@ -92,6 +103,7 @@ pub Malformed is Shown {
       :unknown_register(at) => "instruction {at} names a register above r15"
       :writes_r0(at) => "instruction {at} writes r0, which is always 0"
       :bad_target(at) => "instruction {at} has a target outside the program"
+      :bad_input_size => "the program takes more input than its memory holds"
     }
   }
 }
@@ -103,7 +115,8 @@ pub fn encode(program: Program) -> List<u8> {
 
   claim is_encoding(result, program)
 
-  var bytes = copy magic.bytes
+  mark = if program.input_size is none { magic } else { magic_with_input }
+  var bytes = copy mark.bytes
   bytes.put_le32(program.memory_size)
   bytes.put_le32(program.scoreboard_size)
   bytes.put_le32(u32(program.code.size))
@@ -117,6 +130,7 @@ pub fn encode(program: Program) -> List<u8> {
     bytes.put_le64(u64.wrap(instruction.constant))
   }
 
+  if program.input_size is some(size) { bytes.put_le64(size) }
   bytes
 }
 
@@ -137,8 +151,14 @@ spec fn spells(bytes: [u8], instruction: Instruction) -> Bool {
 
 // Whether some bytes have each of a program's fields in its place.
 pub spec fn is_encoding(bytes: [u8], program: Program) -> Bool {
-  bytes.size == 16 + 16 * program.code.size
-    and bytes.starts_with("BTP1")
+  end = 16 + 16 * program.code.size
+  is_framed = if program.input_size is some(size) {
+    bytes.size == end + 8 and bytes.starts_with("BTPI") and size == bytes.load_le64(end)
+  } else {
+    bytes.size == end and bytes.starts_with("BTP1")
+  }
+
+  is_framed
     and program.memory_size == bytes.load_le32(4)
     and program.scoreboard_size == bytes.load_le32(8)
     and program.code.size == bytes.load_le32(12)
@@ -154,6 +174,7 @@ pub spec fn is_loadable(code: [Instruction]) -> Bool {
 
 pub proof fn decoding_undoes_encoding(bytes: [u8], program: Program) {
   require is_encoding(bytes, program), is_loadable(program.code), bytes.size <= Size.max_items()
+  require (program.input_size else 0) <= program.memory_size
 
   claim decode(bytes) == program
 }
@@ -163,7 +184,7 @@ pub proof fn has_one_encoding(one: [u8], other: [u8], program: Program) {
 
   claim one == other
 
-  prove every at in 16..one.size { one[at] == other[at] } by {
+  prove every at in 16..16 + 16 * program.code.size { one[at] == other[at] } by {
     (a, b) = (instruction_bytes(one, at / 16 - 1), instruction_bytes(other, at / 16 - 1))
     prove spells(a, program.code[at / 16 - 1]) and spells(b, program.code[at / 16 - 1])
   }
@@ -181,31 +202,37 @@ spec fn is_instruction(bytes: [u8], count: Int) -> Bool {
 }
 
 spec fn is_program(bytes: [u8]) -> Bool {
-  if bytes.size < 16 or not bytes.starts_with("BTP1") { return false }
+  if bytes.size < 16 { return false }
   count = Int(bytes.load_le32(12))
-  bytes.size == 16 + 16 * count
-    and every at in 0..count { is_instruction(instruction_bytes(bytes, at), count) }
+  end = 16 + 16 * count
+  is_framed = if bytes.starts_with("BTPI") {
+    bytes.size == end + 8 and bytes.load_le64(end) <= bytes.load_le32(4)
+  } else {
+    bytes.size == end and bytes.starts_with("BTP1")
+  }
+
+  is_framed and every at in 0..count { is_instruction(instruction_bytes(bytes, at), count) }
 }
 
 pub fn decode(bytes: [u8]) -> Program fails Malformed {
   // It accepts every well-formed program and nothing else, and reads each field from its place.
   claim succeeds == is_program(bytes)
+  claim if succeeds { is_encoding(bytes, result) }
   claim if succeeds {
-    result.memory_size == bytes.load_le32(4)
-      and result.scoreboard_size == bytes.load_le32(8)
-      and every at, instruction in result.code { spells(instruction_bytes(bytes, at), instruction) }
+    is_loadable(result.code) and (result.input_size else 0) <= result.memory_size
   }
 
-  claim if succeeds {
-    bytes.size == header_size + instruction_size * result.code.size
-      and every instruction in result.code {
-        instruction.target < result.code.size and not instruction.writes_r0()
-      }
-  }
+  has_input = bytes.starts_with(magic_with_input)
+  if bytes.size < header_size or not (has_input or bytes.starts_with(magic)) { fail :bad_header }
+  (memory_size, count) = (bytes.load_le32(4), Int(bytes.load_le32(12)))
+  end = header_size + instruction_size * count
+  if bytes.size != end + (if has_input { trailer_size } else { 0 }) { fail :wrong_size }
 
-  if bytes.size < header_size or not bytes.starts_with(magic) { fail :bad_header }
-  count = Int(bytes.load_le32(12))
-  if bytes.size != header_size + instruction_size * count { fail :wrong_size }
+  var input_size: u32? = none
+  if has_input {
+    if bytes.load_le64(end) > memory_size { fail :bad_input_size }
+    input_size = u32(bytes.load_le64(end))
+  }
 
   var code = List<Instruction>()
   for at in 0..count {
@@ -218,7 +245,7 @@ pub fn decode(bytes: [u8]) -> Program fails Malformed {
     code.push(instruction)
   }
 
-  Program { memory_size: bytes.load_le32(4), scoreboard_size: bytes.load_le32(8), code }
+  Program { memory_size, scoreboard_size: bytes.load_le32(8), code, input_size }
 }
 
 fn decode_instruction(bytes: [u8], at: Size) -> Instruction fails Malformed {

@@ -12,14 +12,39 @@ test "the format, worked by hand" {
   expect decode(sample) == program
 }
 
-test "decoding undoes encoding" (memory_size: u32, scoreboard_size: u32, drawn: List<Instruction>) {
+// The same program, taking 257 words of input.
+const sample_with_input: List<u8> = concat(["BTPI", sample[4..], [1, 1, 0, 0, 0, 0, 0, 0]])
+
+test "the format of a program that declares its input, worked by hand" {
+  program = Program { ..decode(sample), input_size: 257 }
+  expect encode(program) == sample_with_input
+  expect decode(sample_with_input) == program
+}
+
+test "a declared input can't be cut off, unmarked or larger than memory" {
+  for size in 16..40 { expect decode(sample_with_input[..size]) fails :wrong_size }
+  expect decode(sample_with_input + [0]) fails :wrong_size
+  expect decode(sample + sample_with_input[32..]) fails :wrong_size
+  for size in [u64(259), 1 << 32, u64.max_value()] {
+    expect refusal_of(sample_with_input[..32] + size.le_bytes())
+      == "the program takes more input than its memory holds"
+  }
+}
+
+test "decoding undoes encoding" (
+  memory_size: u32,
+  scoreboard_size: u32,
+  drawn: List<Instruction>,
+  drawn_input: u32?,
+) {
   code = drawn.map(each_drawn => Instruction {
     ..each_drawn,
     a: if each_drawn.writes_r0() { 1 } else { each_drawn.a },
     target: each_drawn.target % u32(drawn.size),
   })
 
-  program = Program { memory_size, scoreboard_size, code }
+  input_size = drawn_input.map(size => min(size, memory_size))
+  program = Program { memory_size, scoreboard_size, code, input_size }
   expect decode(encode(program)) == program
 }
 

@@ -9,6 +9,7 @@ import ./processor { Alternatives, Cause, State }
 
 pub spec data PlainProcessor {
   code: List<Instruction>,
+  input_size: u32?,
   state: State = :running,
   pc: Size = 0,
   registers: List<Int> = List.filled(16, 0),

@@ -17,6 +17,7 @@ pub spec fn program_of(now: PlainProcessor) -> Program? {
     memory_size: try u32.of(now.memory.words.size),
     scoreboard_size: try u32.of(now.scoreboard.size),
     code: now.code,
+    input_size: now.input_size,
   }
 }
 
@@ -59,6 +60,7 @@ pub spec fn solution_words(latest: PlainSolution?) -> [Int] {
 // What's true of a processor once it's loaded or resumed, and after every step.
 pub spec fn is_sound(now: PlainProcessor) -> Bool {
   is_loadable(now.code)
+    and (now.input_size else 0) <= now.memory.words.size
     and now.pc <= now.code.size
     and now.registers[0] == 0
     and (every choice in now.choices { is_sound_choice(choice, now.code.size) })

@@ -77,6 +77,7 @@ pub DoesNotFit is Shown {
 
 pub type Processor {
   code: List<Instruction>,
+  input_size: u32?,  // What the program declares, which a save keeps with the rest of it.
   state: State = :running,
   pc: Size = 0,
   pub readonly registers: Registers = [0; register_count],
@@ -96,6 +97,7 @@ pub type Processor {
 internal spec fn Processor.plain(self) -> PlainProcessor {
   PlainProcessor {
     code: @code,
+    input_size: @input_size,
     state: @state,
     pc: @pc,
     registers: @registers,
@@ -149,6 +151,7 @@ pub fn Processor.new(
   claim if succeeds and isa.decode(bytes) returns decoded {
     result.plain() == PlainProcessor {
       code: decoded.code,
+      input_size: decoded.input_size,
       memory: PlainMemory { words: input + List.filled(decoded.memory_size - input.size, 0) },
       scoreboard: List.filled(decoded.scoreboard_size, 0),
     }
@@ -163,6 +166,7 @@ pub fn Processor.new(
 
   Processor {
     code: program.code,
+    input_size: program.input_size,
     ordinary: Memory(program.memory_size, input),
     scoreboard: List.filled(program.scoreboard_size, 0),
   }

@@ -15,6 +15,7 @@ pub fn Processor.save(self) -> List<u8> {
     memory_size: u32(@ordinary.words.size),
     scoreboard_size: u32(@scoreboard.size),
     code: @code,
+    input_size: @input_size,
   }))
 
   writer.put([@cycles, @solution_count, Int(@state), @pc])
@@ -73,6 +74,7 @@ pub fn Processor.resume(bytes: [u8], max_words: Size = system.default_decode_lim
 
 fn read_processor(edit reader: Reader, take program: Program) -> Processor fails BadSave {
   proved require isa.is_loadable(program.code) and program.code.size <= u32.max_value()
+  proved require (program.input_size else 0) <= program.memory_size
 
   spec words = (old reader).rest()
 
@@ -144,6 +146,7 @@ fn read_processor(edit reader: Reader, take program: Program) -> Processor fails
 
   Processor {
     code: program.code,
+    input_size: program.input_size,
     state,
     pc,
     registers,

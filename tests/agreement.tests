@@ -73,10 +73,10 @@ test "random searches agree with the model" (seed: u64) {
 
 const constants = [0, 0, 0, 1, 1, 2, 3, 4, -1, 63, 64, Int.min_value(), Int.max_value()]
 
-// Any opcode with any fields, including those that it doesn't use.
-fn arbitrary_program(edit rng: random.Rng) -> List<u8> {
-  size = 1 + rng.below(12)
-  var bytes = copy "BTP1".bytes
+// Any opcode with any fields, including those that it doesn't use. Half declare their input.
+fn arbitrary_program(input_size: u64, edit rng: random.Rng) -> List<u8> {
+  (size, has_input) = (1 + rng.below(12), rng.below(2) == 0)
+  var bytes = concat([if has_input { "BTPI" } else { "BTP1" }])
   for field in [4, 2, size] { bytes.put_le32(u32(field)) }
   for _ in 0..size {
     for field in [rng.below(33), 1 + rng.below(3), rng.below(4), rng.below(4)] {
@@ -87,13 +87,14 @@ fn arbitrary_program(edit rng: random.Rng) -> List<u8> {
     bytes.put_le64(u64.wrap(constants[rng.below(constants.size)]))
   }
 
+  if has_input { bytes.put_le64(input_size) }
   bytes
 }
 
 test "arbitrary instructions agree with the model" (seed: u64, word: Int) {
   var rng = random.new(seed)
   for _ in 0..50 {
-    compare(arbitrary_program(edit rng), [word, 1], 20, 4, edit rng)
+    compare(arbitrary_program(2, edit rng), [word, 1], 20, 4, edit rng)
   }
 }
 
@@ -113,11 +114,16 @@ fn unpaused_save(program: [u8], input: [Int], cycles: Int) -> List<u8> {
 
 test "a search that's resumed at random points agrees with a model that never stops" (seed: u64) {
   var rng = random.new(seed)
-  for program in [random_search(edit rng), random_search(edit rng), arbitrary_program(edit rng)] {
+  for program in [
+    random_search(edit rng),
+    random_search(edit rng),
+    arbitrary_program(3, edit rng),
+  ] {
     var processor = Processor(program, [5, 6, 7]), model = Model(program, [5, 6, 7])
     for _ in 0..100 {
       if rng.below(2) == 0 { processor = Processor.resume(processor.save(), max_words: 6) }
       expect processor.save().size <= largest_save(program, processor)
+      expect processor.save()[24..].starts_with(program)
       _ = compare_call(edit processor, edit model, rng.below(8))
     }
 
@@ -143,7 +149,11 @@ fn compare_set(edit processor: Processor, edit model: Model, edit rng: random.Rn
 
 test "a search whose host sets words, saves and resumes agrees with the model" (seed: u64) {
   var rng = random.new(seed)
-  for program in [random_search(edit rng), random_search(edit rng), arbitrary_program(edit rng)] {
+  for program in [
+    random_search(edit rng),
+    random_search(edit rng),
+    arbitrary_program(3, edit rng),
+  ] {
     var processor = Processor(program, [5, 6, 7]), model = Model(program, [5, 6, 7])
     for _ in 0..200 {
       match rng.below(5) {

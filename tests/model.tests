@@ -67,7 +67,8 @@ pub data Model {
 pub fn Model.new(bytes: [u8], input: [Int]) -> Model {
   var memory = copy input
   memory.grow_to(bytes.load_le32(4), 0)
-  Model { code: bytes[16..], memory, scoreboard: List.filled(bytes.load_le32(8), 0) }
+  code = bytes[16..16 + 16 * Int(bytes.load_le32(12))]
+  Model { code, memory, scoreboard: List.filled(bytes.load_le32(8), 0) }
 }
 
 // Reads a save by README.md's format, and checks nothing.
