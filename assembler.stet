@@ -11,6 +11,7 @@ pub type Problem =
   | bad_operand(Text)
   | bad_name(Text)
   | duplicate_name(Text)
+  | duplicate_input
   | undefined_name(Text)
   | out_of_range(Text)
   | not_a_target(Text)
@@ -25,6 +26,7 @@ pub AssemblyError is Shown {
       :bad_operand(text) => "'{text}' isn't the kind of operand that goes here"
       :bad_name(name) => "'{name}' can't be used as a name"
       :duplicate_name(name) => "'{name}' is already defined"
+      :duplicate_input => "the input is already declared"
       :undefined_name(name) => "'{name}' isn't defined"
       :out_of_range(text) => "'{text}' is out of range"
       :not_a_target(text) => "'{text}' isn't the label of an instruction"
@@ -47,12 +49,16 @@ type Statement { line: Size, opcode: Opcode, operands: Text }
 // An operand that waits to be checked until the source is known to have no other error.
 type Address { line: Size, text: Text, mentions: List<Mention>, wrong_memory: MemoryKind }
 
+// An `.input`, which waits to be checked until all of memory is reserved.
+type Input { line: Size, text: Text, size: u32 }
+
 type Assembler {
   symbols: Map<Text, Symbol> = Map(),
   statements: List<Statement> = [],
   addresses: List<Address> = [],
   memory_size: u32 = 0,
   scoreboard_size: u32 = 0,
+  input: Input? = none,
 }
 
 // One of the things that a sum adds or subtracts: a register, or a product.
@@ -63,11 +69,16 @@ type Sum { registers: List<Register>, constant: Int, mentions: List<Mention> }
 
 pub fn assemble(source: Str) -> Program fails AssemblyError {
   claim if succeeds { result.code.size <= u32.max_value() }
+  claim if succeeds { (result.input_size else 0) <= result.memory_size }
 
   var assembler = Assembler {}
   for index, text in source.lines() {
     line = index + 1
     assembler.read_line(text, line) catch problem { fail AssemblyError { line, problem } }
+  }
+
+  if assembler.input is some(input) and input.size > assembler.memory_size {
+    fail AssemblyError { line: input.line, problem: :out_of_range(input.text) }
   }
 
   // A program's header has 32 bits for the number of instructions.
@@ -83,7 +94,12 @@ pub fn assemble(source: Str) -> Program fails AssemblyError {
   }
 
   assembler.check_addresses()
-  Program { memory_size: assembler.memory_size, scoreboard_size: assembler.scoreboard_size, code }
+  Program {
+    memory_size: assembler.memory_size,
+    scoreboard_size: assembler.scoreboard_size,
+    code,
+    input_size: assembler.input?.size,
+  }
 }
 
 fn Assembler.read_line(edit self, text: Str, line: Size) fails Problem {
@@ -105,6 +121,10 @@ fn Assembler.read_line(edit self, text: Str, line: Size) fails Problem {
     ".memory" => @memory_size = @reserve(operands, Counts { ordinary: 1 }, @memory_size)
     ".scoreboard" =>
       @scoreboard_size = @reserve(operands, Counts { scoreboard: 1 }, @scoreboard_size)
+    ".input" => {
+      if @input is not none { fail :duplicate_input }
+      @input = Input { line, text: operands, size: @size(operands) }
+    }
     else => {
       opcode =
         Opcode.all.first_where(known => known.mnemonic == word) else fail :unknown_mnemonic(word)
@@ -116,9 +136,14 @@ fn Assembler.read_line(edit self, text: Str, line: Size) fails Problem {
 // Names the words that begin at `start`, and returns where they end.
 fn Assembler.reserve(edit self, operands: Str, counts: Counts, start: u32) -> u32 fails Problem {
   (name, size_text) = first_word(operands)
-  size = u32.of(@sum(size_text, max_registers: 0).constant) else fail :out_of_range(size_text)
+  size = @size(size_text)
   @define(name, Symbol { value: start, counts })
   start.checked_add(size) else fail :out_of_range(size_text)
+}
+
+// Reads a number of words.
+fn Assembler.size(self, text: Str) -> u32 fails Problem {
+  u32.of(@sum(text, max_registers: 0).constant) else fail :out_of_range(text)
 }
 
 fn Assembler.define(edit self, name: Str, symbol: Symbol) fails Problem {

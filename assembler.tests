@@ -35,6 +35,33 @@ test "memory and the scoreboard are each laid out from 0, in the order of their 
   expect program.memory_size == 10 and program.scoreboard_size == 7
 }
 
+test "an input's length is a constant, and changes nothing else in the program" {
+  (above, below) = (".const n 2\n.memory x 1\n", ".memory y 2\nset r1, y")
+  plain = assemble(above + below)
+  expect plain.input_size is none
+  for (text, size) in [("0", u32(0)), ("n", 2), ("2 * n - 1 ; All of memory.", 3)] {
+    expect assemble("{above}.input {text}\n{below}") == Program { ..plain, input_size: size }
+  }
+}
+
+fn message_for(source: Str) -> Text? {
+  _ = assemble(source) catch error { return "{error}" }
+  none
+}
+
+test message_for {
+  ".memory x 3\n.input 2\n.input 2\nfail"        => "line 3: the input is already declared"
+  ".input 0\n.input 0"                           => "line 2: the input is already declared"
+  ".memory x 3\n.input -1\nfail"                 => "line 2: '-1' is out of range"
+  ".input 4\n.memory x 3\n.scoreboard s 5\nfail" => "line 1: '4' is out of range"
+  ".memory x 3\n.input 0x100000001"              => "line 2: '0x100000001' is out of range"
+  ".memory x 0xffffffff\n.input 0xffffffff"      => none
+  ".memory x 3\n.input n\n.const n 2"            => "line 2: 'n' isn't defined"
+  ".input"                                       => "line 1: '' isn't the kind of operand that goes here"
+  ".input r0"                                    => "line 1: 'r0' isn't the kind of operand that goes here"
+  ".scoreboard s 1\nload r1, [s]\n.input 1"      => "line 3: '1' is out of range"
+}
+
 test "any instruction's operands end up in their fields" (drawn: Instruction) {
   Instruction { b, c, constant, .. } = drawn
   a = max(drawn.a, 1)
