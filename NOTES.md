@@ -30,6 +30,7 @@
 13. A call to set a word that's refused changes nothing.
 14. With no bound, and any costs from 0 up, the roster demo's last roster is the cheapest of all
     whose totals are below 2^63 - 1, and each is yielded with its true cost.
+15. A program that declares its input never starts on an input of another length.
 
 ## Other rules
 - Program order means that the code after a `choose` runs first, and then the alternative that it

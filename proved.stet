@@ -5,7 +5,7 @@
 // was made in both would still have to get past these.
 
 import ./envelope { program_in }
-import ./isa { Opcode }
+import ./isa { Opcode, Program, is_encoding }
 import ./plain_memory { Snapshot, committed, is_first_write, trail_size, with_write, with_writes }
 import ./plain_processor { PlainChoice, PlainProcessor }
 import ./plain_save { is_save_of, is_sound, program_of, saved_words }
@@ -329,6 +329,15 @@ pub proof fn cycles_limit_growth(now: PlainProcessor, moves: [Move]) {
 
     if move is :set_memory(address, _) { write_grows_trail(now.memory.snapshots, address) }
     cycles_limit_growth(moved(now, move), moves[1..])
+  }
+}
+
+// A program that declares its input never starts on an input of another length.
+pub proof fn input_is_as_declared(bytes: [u8], program: Program, input: [Int], max_words: Size) {
+  require is_encoding(bytes, program)
+
+  claim if program.input_size is some(declared) and input.size != declared {
+    Processor(bytes, input, max_words) fails
   }
 }
 
