@@ -50,6 +50,9 @@
   line. Of several such addresses, the first is reported.
 - A `.const` whose count doesn't fit a word is reported just where a value that didn't fit would be.
   Only the whole sum has to fit, and a count of -2^63 does.
+- An `.input` that's larger than memory is reported after any other error in a directive, a label or
+  a mnemonic, even on a later line, and before any in an instruction's operands.
+- A program that's over `max_words` is refused for that, whatever the length of its input.
 - A save is checked for its mark, then its version, and then damage, before anything else. So one
   that's damaged in its first 8 bytes may be reported as not a save, or as of another version, and a
   damaged one is never reported as over a limit.

@@ -12,6 +12,7 @@ import local/backtrack { Processor, assemble }
 
 // Finds two different numbers below 6 whose sum is the input.
 const source = """
+  .input 1
   .memory total 1
   .memory pair  2
           load  r3, [total]
@@ -44,7 +45,7 @@ demo/ has eight queens, a sudoku, and a roster that's improved by branch and bou
 | Call | What it does |
 |-|-|
 | `assemble(source)` | Returns a program's bytes, or fails with the line that's wrong. isa.stet gives their format. |
-| `Processor(bytes, input, max_words)` | Checks and loads a program, with the input at address 0. All else starts at 0. The last two are optional. |
+| `Processor(bytes, input, max_words)` | Checks and loads a program, with the input at address 0. All else starts at 0. The input has to be as long as any `.input` says. The last two are optional. |
 | `next()`, or a `for` loop | Runs to the next solution, which has `words`, `registers`, `cycles` and `peak_trail`. |
 | `run(max_cycles)` | The same, but returns `:solution(s)`, `:exhausted`, or `:paused` once the cycles are spent. `run(1)` is a single step. |
 | `registers`, `memory()`, `scoreboard`, `cycles`, `peak_trail()`, `trail_size()`, `depth()` | Read the processor between calls. `depth()` is the number of open choices. |
@@ -223,6 +224,13 @@ have a minus sign, as in `n * -2`. `.const name n` names one, and `.memory name 
 name n` reserves the next `n` words and names their first address. A directive can only use names
 from above it.
 
+**The input.** `.input n` says that the input is exactly `n` words. It reserves no memory and costs
+no cycles. A program may have one, with `n` from 0 to the size of all its ordinary memory. Loading
+it with any other length, even one that's longer than memory, fails with
+`DoesNotFit.declared_input(size, n)`, which prints as `the input has 36 words, and the program takes
+28`. **Without `.input`, any input that fits in memory is accepted,** so a short one ends in zeros,
+and a long one runs into the program's working memory.
+
 **The wrong memory.** A name from `.memory` belongs to ordinary memory, and a name from
 `.scoreboard` to the scoreboard. Every sum has a count for each of the two:
 - A name that's a term by itself counts 1 for its memory if it's added, and -1 if it's subtracted. A
@@ -299,8 +307,9 @@ it too. The claims are in processor.stet.
 - Saving and resuming never panic, and always end.
 
 **Proved of bad input.** Loading accepts just the bytes that are well formed and fit, and reads each
-field from its place. Loading and `assemble` never panic, and they and `run` always end. `run` and
-`next` never panic, except at the two checks below.
+field from its place. If the bytes declare an input's length, no other length fits. That `assemble`
+puts the length from `.input` there is only tested. Loading and `assemble` never panic, and they and
+`run` always end. `run` and `next` never panic, except at the two checks below.
 
 **Partly proved: an address that names the wrong memory is refused.** Given the names in a sum, its
 counts are proved exact, and so are the checks that an address's count is 0 and that a constant's
@@ -328,3 +337,6 @@ side by side with a separate model in tests/, which reads the bytes itself. A ho
 saves above is run through simulated crashes. test/large.stet tries a million open choices and their
 save, ten million trailed words, twenty million set words, 300,000 instructions and a chain of a
 million constants.
+
+The demos are only tested. The roster's solutions are compared with every week's exact total, on
+random costs of all sizes.

@@ -63,14 +63,15 @@ pub BadAddress is Shown {
   }
 }
 
-// Each case has how many words there are, and then how many there may be.
-pub type DoesNotFit = input(Size, Size) | memory(Size, Size)
+// Each case has how many words there are, and then how many there may be, or must be.
+pub type DoesNotFit = input(Size, Size) | memory(Size, Size) | declared_input(Size, Size)
 
 pub DoesNotFit is Shown {
   fn text(self) -> Text {
     match self {
       :input(size, room) => "the input has {size} words, and the program's memory has {room}"
       :memory(size, limit) => "the program asks for {size} words, and max_words is {limit}"
+      :declared_input(size, wanted) => "the input has {size} words, and the program takes {wanted}"
     }
   }
 }
@@ -134,7 +135,8 @@ type Choice { registers: Registers, resume_at: Size, alternatives: Alternatives 
 // and the end of its range.
 pub type Alternatives = one | values(Register, Int, Int)
 
-// Loads a program, with the input at the start of its memory. Everything else starts at 0.
+// Loads a program, with the input at the start of its memory. Everything else starts at 0. If the
+// program has an `.input`, the input has to be just that long.
 //
 // A few bytes can ask for gigabytes, so for a program that you don't trust, pass `max_words`, which
 // limits its memory and scoreboard together.
@@ -147,6 +149,7 @@ pub fn Processor.new(
   claim succeeds
     == (isa.decode(bytes) returns decoded
       and input.size <= decoded.memory_size
+      and (decoded.input_size is none or decoded.input_size == u32.of(input.size))
       and decoded.memory_size + decoded.scoreboard_size <= max_words)
   claim if succeeds and isa.decode(bytes) returns decoded {
     result.plain() == PlainProcessor {
@@ -162,6 +165,10 @@ pub fn Processor.new(
 
   program = isa.decode(bytes)
   check_size(program, max_words)
+  if program.input_size is some(declared) and input.size != declared {
+    fail DoesNotFit.declared_input(input.size, declared)
+  }
+
   if input.size > program.memory_size { fail DoesNotFit.input(input.size, program.memory_size) }
 
   Processor {

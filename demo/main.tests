@@ -20,7 +20,7 @@ const answer = "8127536499436821756754912831542378963698457212871695345219743684
 
 test "a sudoku has its one answer, or none if its clues clash" {
   expect solve(sudoku, cells(puzzle)).map(solution => solution.words) == [cells(answer)]
-  expect solve(sudoku, [5, 5]).is_empty()
+  expect solve(sudoku, [5, 5] + List.filled(79, 0)).is_empty()
 }
 
 // Every way to fill the week, in the order that the demo tries them.
@@ -204,7 +204,7 @@ test "eight queens can be saved and resumed after every step" {
 test "the roster is refused if it keeps its best cost with a plain store" {
   _ = assemble(roster.replace("store_score r2, [best]", "store r2, [best]")) catch error {
     expect "{error}"
-      == "line 40: '[best]' is on the scoreboard, and this instruction uses ordinary memory"
+      == "line 41: '[best]' is on the scoreboard, and this instruction uses ordinary memory"
     return
   }
 

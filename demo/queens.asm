@@ -2,6 +2,7 @@
 ; The input is n, from 1 to 32.
 
 .const max_size 32
+.input 1
 .memory size    1
 .memory queens  max_size
 .memory columns max_size        ; These three are nonzero where a queen attacks.

@@ -8,6 +8,7 @@
 
 .const nights 7
 .const people 4
+.input nights * people
 .memory costs  nights * people
 .memory roster nights
 .memory worked people

@@ -1,5 +1,6 @@
 ; Yields every completion of a sudoku. The input is its 81 cells, with 0 for a blank.
 
+.input 81
 .memory grid    81
 .memory rows    9               ; Bit d of each of these says that digit d is taken.
 .memory columns 9

@@ -226,6 +226,13 @@ test "a forged save with too few or too many words, or a bad program, is refused
   }
 }
 
+test "a save's program may declare its input, but no more than memory holds" {
+  var program = assemble(".input 2\n{small_search}")
+  expect Processor.resume(sealed(program, small_words)).save() == sealed(program, small_words)
+  program.store_le64(program.size - 8, 3)
+  expect Processor.resume(sealed(program, small_words)) fails :impossible
+}
+
 test "a cycle count of 2^62 or more is refused" {
   for cycles in [1 << 62, Int.max_value(), Int.min_value(), -1] {
     expect Processor.resume(forged(0, cycles)) fails :too_many_cycles

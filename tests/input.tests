@@ -1,0 +1,56 @@
+// A program that declares its input only starts on one of that length.
+
+import backtrack { DoesNotFit, Processor, assemble }
+import ./helpers { load, next_solution }
+
+const takes_two = ".const n 2\n.input n\n.memory x 3\nset r1, 3\nyield r1, [x]"
+
+test "a declared input takes no memory and no cycles" {
+  var processor = load(takes_two, [4, 5])
+  solution = next_solution(edit processor) else panic("no solution")
+  expect solution.words == [4, 5, 0] and solution.cycles == 5
+  expect next_solution(edit processor) is none and processor.cycles == 6
+  expect processor.memory() == [4, 5, 0]
+}
+
+test "a program that declares its input can be saved and resumed after every step" {
+  var processor = load(takes_two, [4, 5]), steps = List<(List<Int>?, Int)>()
+  for _ in 0..3 {
+    processor = Processor.resume(processor.save())
+    _ = processor.run(1)
+    steps.push((processor.latest_solution?.words, processor.cycles))
+  }
+
+  expect steps == [(none, 1), ([4, 5, 0], 5), ([4, 5, 0], 6)]
+  processor = Processor.resume(processor.save())
+  expect processor.run(1) is :exhausted and processor.cycles == 6
+}
+
+fn refusal_of(source: Str, input: [Int]) -> Text? {
+  _ = load(source, input) catch error { return "{error}" }
+  none
+}
+
+test refusal_of {
+  takes_two, [4, 5, 0]                                  => "the input has 3 words, and the program takes 2"
+  takes_two, []                                         => "the input has 0 words, and the program takes 2"
+  takes_two, [4, 5, 6, 7]                               => "the input has 4 words, and the program takes 2"
+  ".input 0\n.memory x 3\nfail", []                     => none
+  ".input 0\n.memory x 3\nfail", [0, 0]                 => "the input has 2 words, and the program takes 0"
+  ".memory x 1\n.input 3\n.memory y 2\nfail", [1, 2, 3] => none
+  ".input 1\n.memory x 10001", []                       => "the program asks for 10001 words, and max_words is 10000"
+}
+
+test "a program that doesn't declare its input takes any that fits" {
+  source = takes_two.replace(".input n\n", "")
+  for size in 0..=3 { expect refusal_of(source, [4, 5, 0][..size]) is none }
+  expect refusal_of(source, [4, 5, 6, 7]) == "the input has 4 words, and the program's memory has 3"
+}
+
+test "any other length is refused, with both lengths" (declared: u8, spare: u8, input: List<Int>) {
+  bytes = assemble(".input {declared}\n.memory x {declared} + {spare}")
+  expect Processor(bytes, List.filled(declared, 7)).memory().size == Int(declared) + spare
+  if input.size != declared {
+    expect Processor(bytes, input) fails DoesNotFit.declared_input(input.size, declared)
+  }
+}
