@@ -12,7 +12,7 @@ pub const puzzle =
 const names = ["Ann", "Bo", "Cy", "Di"]
 
 // How much each of them minds each night, from Monday to Sunday.
-const costs = [
+pub const costs = [
   [4, 2, 7, 1],
   [3, 6, 2, 1],
   [5, 1, 4, 2],

@@ -1,0 +1,39 @@
+import system { FakeDisk, FakeStdout }
+import ./main { costs }
+
+with Fs, Disk, FileInfo, FileControl = FakeDisk.new()
+
+const week: List<Int> = costs.flat_map(night => copy night[..])
+
+const readme: Str = embed "../README.md"
+const this_host: Str = embed "saving_host.stet"
+
+test "README.md shows just this code, after its imports" {
+  code = this_host.cut_text("\nconst ").1 else panic("no constant")
+  expect readme.contains("\nconst {code}```")
+}
+
+// What a run of the host printed, and its failure.
+fn run_host(minds: [Int]) -> (Text, Text?) {
+  var stdout = FakeStdout.new(), failure: Text? = none
+  with Console = edit stdout {
+    search("roster.save", minds) catch error { failure = "{error}" }
+  }
+
+  (stdout.out.utf8_lossy(), failure)
+}
+
+const refused: (Text, Text?) = ("", "the save is for other costs")
+
+test "a finished search isn't passed off as the answer for new costs" {
+  expect run_host(week).1 is none
+  saved = io.read("roster.save")
+
+  var changed = copy week
+  changed[1] = 9
+  for other in [changed, copy week[..24]] {
+    expect run_host(other) == refused and io.read("roster.save") == saved
+  }
+
+  expect run_host(week) == ("So far: [1, 3, 1, 0, 2, 3, 0]\n", none)
+}
