@@ -37,3 +37,40 @@ test "a finished search isn't passed off as the answer for new costs" {
 
   expect run_host(week) == ("So far: [1, 3, 1, 0, 2, 3, 0]\n", none)
 }
+
+// A cost is changed, the table is cut short, or it runs on.
+type Change = none_at_all | cost(u8, u8) | cut(u8) | more(List<u8>)
+
+fn changed_by(change: Change, minds: [Int]) -> List<Int> {
+  var changed = copy minds
+  match change {
+    :none_at_all => {}
+    :cost(at, cost) => changed[at % changed.size] = cost
+    :cut(size) => changed.truncate(size % changed.size)
+    :more(extra) => changed.extend(extra.map(cost => Int(cost)))
+  }
+
+  changed
+}
+
+test "a save from any point is carried on for its own costs, and refused for all others" (
+  drawn: [u8; 28],
+  cycles: u16,
+  change: Change,
+) {
+  minds = drawn.map(cost => Int(cost))
+
+  // A save from before there was `.input` has a program without it.
+  var processor = Processor(assemble(each(source, source.replace(".input", ";"))), minds)
+  while processor.run(cycles - processor.cycles) is :solution(_) {}
+  saved = processor.save()
+  io.save("roster.save", saved)
+
+  given = changed_by(change, minds)
+  if given == minds {
+    while processor.next() is not none {}
+    expect run_host(given).1 is none and io.read("roster.save") == processor.save()
+  } else {
+    expect run_host(given) == refused and io.read("roster.save") == saved
+  }
+}
