@@ -107,13 +107,23 @@ outside the scoreboard`. That changes nothing and isn't a fault, so the search c
 
 ## Saving and resuming
 This host saves after each billion cycles, and carries on from its save if it's started again.
+**A save holds its own program and memory, and resuming takes no input.** So the host checks that
+the save is for the costs that it was given. If it isn't, the host fails and leaves the file alone.
+To plan with new costs or a changed program, use a new path or remove the file.
 
 ```stet
 import io
 import local/backtrack { Processor, assemble }
 
 const source: Str = embed "roster.asm"
+const cost_count = 28
 const slice = 1_000_000_000
+
+data OtherCosts {}
+
+OtherCosts is Shown {
+  fn text(self) -> Text { "the save is for other costs" }
+}
 
 fn search(path: Path, costs: [Int]) {
   var processor = if io.exists(path) {
@@ -122,6 +132,8 @@ fn search(path: Path, costs: [Int]) {
     Processor(assemble(source), costs, max_words: 1000)
   }
 
+  // The costs are at the start of memory, and the program never writes them.
+  if processor.memory().first_items(cost_count) != costs { fail OtherCosts {} }
   if processor.latest_solution is some(best) { Console.print("So far: {best.words}") }
 
   var save_at = processor.cycles + slice
