@@ -75,12 +75,15 @@ import local/backtrack { Processor, assemble }
 
 const source: Str = embed "roster.asm"
 
+fn give_bound(edit processor: Processor, bound: Int) {
+  // The first two instructions set the cost to beat, and would overwrite a bound that came sooner.
+  if processor.cycles < 2 { _ = processor.run(2 - processor.cycles) }
+  processor.set_scoreboard(0, bound)
+}
+
 fn improve(costs: [Int], bound: Int) {
   var processor = Processor(assemble(source), costs, max_words: 1000)
-
-  // The first two instructions set the cost to beat, and would overwrite a bound that came sooner.
-  _ = processor.run(2)
-  processor.set_scoreboard(0, bound)
+  give_bound(edit processor, bound)
   for solution in take processor {
     Console.print("{solution.words} costs {solution.registers[2]}")
   }

@@ -36,10 +36,9 @@ fn is_allowed(week: [Int]) -> Bool {
     and not 4.any_below(person => week.count(worker => worker == person) > 2)
 }
 
-// Each week whose true total is below the bound and below that of every earlier week, with that
-// total.
-fn improvements(minds: [Int], bound: Int = Int.max_value()) -> List<(List<Int>, Int)> {
-  var found = List<(List<Int>, Int)>(), cheapest = bound
+// Each week whose true total is below 2^63 - 1 and that of every earlier week, with that total.
+fn improvements(minds: [Int]) -> List<(List<Int>, Int)> {
+  var found = List<(List<Int>, Int)>(), cheapest = Int.max_value()
   for week in weeks {
     var total = i128(0)
     for night, person in week { total += minds[4 * night + person] }

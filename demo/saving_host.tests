@@ -1,17 +1,11 @@
 import system { FakeDisk, FakeStdout }
-import ./main { costs }
+import ./helpers { is_in_readme, week }
 
 with Fs, Disk, FileInfo, FileControl = FakeDisk.new()
 
-const week: List<Int> = costs.flat_map(night => copy night[..])
-
-const readme: Str = embed "../README.md"
 const this_host: Str = embed "saving_host.stet"
 
-test "README.md shows just this code, after its imports" {
-  code = this_host.cut_text("\nconst ").1 else panic("no constant")
-  expect readme.contains("\nconst {code}```")
-}
+expect is_in_readme(this_host)
 
 // What a run of the host printed, and its failure.
 fn run_host(minds: [Int]) -> (Text, Text?) {

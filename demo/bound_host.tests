@@ -1,0 +1,41 @@
+import system { FakeStdout }
+import ./helpers { is_in_readme, week }
+
+const this_host: Str = embed "bound_host.stet"
+
+expect is_in_readme(this_host)
+
+fn next_cost(edit processor: Processor) -> Int? { processor.next()?.registers[2] }
+
+fn remaining_costs(edit processor: Processor) -> List<Int> {
+  var found = List<Int>()
+  while next_cost(edit processor) is some(cost) { found.push(cost) }
+  found
+}
+
+test "a bound at the start leaves just the cheaper rosters" {
+  var stdout = FakeStdout.new()
+  with Console = edit stdout { improve(week, 20) }
+  expect stdout.out.utf8_lossy().lines().map(line => line.cut(']').1 else line)
+    == [" costs 19", " costs 16", " costs 15"]
+}
+
+test "a later bound that's better is used" {
+  var processor = Processor(assemble(source), week)
+  expect next_cost(edit processor) == 38
+  give_bound(edit processor, 17)
+  expect remaining_costs(edit processor) == [16, 15]
+}
+
+test "a later bound that's worse brings no dearer roster" {
+  var minds = copy week
+  minds[3] = 2
+  var processor = Processor(assemble(source), minds)
+  for _ in 0..12 { expect processor.next() is not none }
+
+  processor = Processor.resume(processor.save())
+  give_bound(edit processor, 20)
+  expect remaining_costs(edit processor) == []
+  latest = processor.latest_solution else panic("no latest solution")
+  expect latest.words == [1, 3, 1, 0, 2, 3, 0] and latest.registers[2] == 15
+}
