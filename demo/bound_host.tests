@@ -39,3 +39,46 @@ test "a later bound that's worse brings no dearer roster" {
   latest = processor.latest_solution else panic("no latest solution")
   expect latest.words == [1, 3, 1, 0, 2, 3, 0] and latest.registers[2] == 15
 }
+
+type Step = next | bound(u8) | resume | run(u8)
+
+test "bounds between solutions skip just the rosters that don't beat all that's known" (
+  steps: List<Step>,
+) {
+  var processor = Processor(assemble(source), week), lowest = Int.max_value()
+  var unbounded = copy processor
+  all_costs = remaining_costs(edit unbounded)
+  for step in steps + [:next] {
+    match step {
+      :next | :run(_) => {
+        found = next_cost(edit processor)
+        expect found == all_costs.first_where(cost => cost < lowest)
+        lowest = found else return
+      }
+      :bound(bound) => {
+        give_bound(edit processor, bound)
+        lowest = min(lowest, bound)
+      }
+      :resume => processor = Processor.resume(processor.save())
+    }
+  }
+}
+
+test "no bound, even at a pause, brings a roster that's no cheaper than the last" (
+  steps: List<Step>,
+) {
+  var processor = Processor(assemble(source), week), found = List<Int>()
+  for step in steps {
+    match step {
+      :next => if next_cost(edit processor) is some(cost) { found.push(cost) }
+      :run(cycles) => if processor.run(cycles) is :solution(solution) {
+        found.push(solution.registers[2])
+      }
+      :bound(bound) => give_bound(edit processor, bound)
+      :resume => processor = Processor.resume(processor.save())
+    }
+  }
+
+  found.extend(remaining_costs(edit processor))
+  for at in 1..found.size { expect found[at] < found[at - 1] }
+}
