@@ -75,10 +75,11 @@ import local/backtrack { Processor, assemble }
 
 const source: Str = embed "roster.asm"
 
+// Gives the search a cost to beat, unless it already has a lower one.
 fn give_bound(edit processor: Processor, bound: Int) {
   // The first two instructions set the cost to beat, and would overwrite a bound that came sooner.
   if processor.cycles < 2 { _ = processor.run(2 - processor.cycles) }
-  processor.set_scoreboard(0, bound)
+  processor.set_scoreboard(0, min(bound, processor.scoreboard[0]))
 }
 
 fn improve(costs: [Int], bound: Int) {
@@ -90,9 +91,14 @@ fn improve(costs: [Int], bound: Int) {
 }
 ```
 
-On the demo's costs, a bound of 20 leaves 3 of its 12 rosters, which cost 19, 16 and 15. Set a later
-bound just after a solution. At a pause, the program may already have passed a roster by the old
-bound, and would then yield it and overwrite yours with its cost.
+On the demo's costs, a bound of 20 leaves 3 of its 12 rosters, which cost 19, 16 and 15.
+
+**Setting the word replaces the cost to beat, even if that was lower.** A search that's down to 15
+and is set to 20 can go on to yield 18 and 16, and end with 16 as its latest solution. So give every
+bound as `give_bound` does, which never loosens the search, and is safe to repeat after resuming.
+
+Give a later bound just after a solution. At a pause, the program may already have passed a roster
+by the old bound, and would then yield it and overwrite yours with its cost.
 
 The host sees the new value at once, the program carries on from there, and a save holds it. No
 instruction runs, and no other word, register or solution changes. A fault is reported again, and a
@@ -353,5 +359,6 @@ saves above is run through simulated crashes. test/large.stet tries a million op
 save, ten million trailed words, twenty million set words, 300,000 instructions and a chain of a
 million constants.
 
-The demos are only tested. The roster's solutions are compared with every week's exact total, on
-random costs of all sizes.
+The demos are only tested, and so are the two roster hosts above, whose code is in demo/ too. The
+roster's solutions are compared with every week's exact total, on random costs of all sizes. The
+hosts are given random bounds, and saves for other costs.
