@@ -1,10 +1,7 @@
 # Notes
 
 ## Open questions about the spec
-- Should a word of ordinary memory that the host sets outlast a failure? The ticket doesn't say, and
-  none of its cases has a choice open. Rule 1 says that it can't, so the word is trailed, as by a
-  `store`. That means that one set just after a solution is undone by the next call, if a choice is
-  open, before any instruction can read it.
+None.
 
 ## Rules that must always hold
 1. After a failure, my registers and memory are exactly as they were at the newest remaining choice,

@@ -77,3 +77,11 @@ The five questions above are still open. These two break no rule, but give no wa
    ends with a roster for seven that costs 17, though their cheapest costs 15. Give the sudoku demo
    its puzzle and a newline, converted as `cells` does, and it ends with no solution and no error.
    Should a program be able to say how long its input is?
+
+## 2027-01-08: the owner's answers
+Nothing above is still open.
+- **Changed:** the roster demo's huge costs, inputs of the wrong length, an old save that hid new
+  costs, and a bound that replaced a better one.
+- **Staying as they are:** a failure undoes a word of memory that the host set, a bound that's set
+  at a pause can be lost, an address in a product or a register isn't checked for the wrong memory,
+  a forged save that keeps the rules is believed, and the processor's arithmetic wraps.
