@@ -21,7 +21,7 @@ test "a bound at the start leaves just the cheaper rosters" {
 }
 
 test "a later bound that's better is used" {
-  var processor = Processor(assemble(source), week)
+  var processor = Processor(assemble(source), week, max_words: 1000)
   expect next_cost(edit processor) == 38
   give_bound(edit processor, 17)
   expect remaining_costs(edit processor) == [16, 15]
@@ -30,7 +30,7 @@ test "a later bound that's better is used" {
 test "a later bound that's worse brings no dearer roster" {
   var minds = copy week
   minds[3] = 2
-  var processor = Processor(assemble(source), minds)
+  var processor = Processor(assemble(source), minds, max_words: 1000)
   for _ in 0..12 { expect processor.next() is not none }
 
   processor = Processor.resume(processor.save())
@@ -45,7 +45,7 @@ type Step = next | bound(u8) | resume | run(u8)
 test "bounds between solutions skip just the rosters that don't beat all that's known" (
   steps: List<Step>,
 ) {
-  var processor = Processor(assemble(source), week), lowest = Int.max_value()
+  var processor = Processor(assemble(source), week, max_words: 1000), lowest = Int.max_value()
   var unbounded = copy processor
   all_costs = remaining_costs(edit unbounded)
   for step in steps + [:next] {
@@ -67,7 +67,7 @@ test "bounds between solutions skip just the rosters that don't beat all that's 
 test "no bound, even at a pause, brings a roster that's no cheaper than the last" (
   steps: List<Step>,
 ) {
-  var processor = Processor(assemble(source), week), found = List<Int>()
+  var processor = Processor(assemble(source), week, max_words: 1000), found = List<Int>()
   for step in steps {
     match step {
       :next => if next_cost(edit processor) is some(cost) { found.push(cost) }
