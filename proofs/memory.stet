@@ -184,11 +184,7 @@ proof fn inherit_entries(
 
   if count > 0 {
     inherit_entries(trail, starts, snapshots, entries, written, count - 1)
-    entry = entries[count - 1]
-    trail_before = trail + inherited(entries[..count - 1], snapshots.size)
-    before = with_writes(snapshots, written[..count - 1])
     if snapshots.size > 0 { writes_go_to_newest(snapshots, written[..count - 1]) }
-    if entry.stamp < snapshots.size { write_extends_trail(trail_before, starts, before, entry) }
   }
 }
 

@@ -132,9 +132,7 @@ proof fn snapshots_agree(one: [Snapshot], other: [Snapshot], words: [Int]) {
 
     // The newest snapshots agree where they were written, by the trail, and elsewhere by `words`.
     prove a.words == b.words
-    prove starts_of(other[..older]) == starts_of(other)[..older]
     prove addresses_of(other[..older]) == addresses_of(other)[..start]
-    prove values_of(other[..older]) == values_of(other)[..start]
     snapshots_agree(one[..older], other[..older], a.words)
   }
 }
