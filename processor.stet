@@ -355,6 +355,7 @@ inline fn Processor.run_forward(edit self, deadline: Int) -> (Size, Size)? fails
       invariant @state is :running and yielded is none
       invariant PlainProcessor { ..@plain(), pc, cycles: deadline - left }.run(deadline) == expected
 
+      spec now = PlainProcessor { ..@plain(), pc, cycles: deadline - left }
       Instruction { opcode, a, b, c, target, constant } = @code.get(pc) else fail Cause.ran_off_end
       x = @registers[c] +% constant
       var next: Size = pc + 1
@@ -402,6 +403,12 @@ inline fn Processor.run_forward(edit self, deadline: Int) -> (Size, Size)? fails
         :commit => left -= @commit_to(@choices.size - 1)
         :mark => @registers[a] = @choices.size
         :commit_to => left -= @commit_to(x)
+      }
+
+      // That was one step of the plain processor. The proof takes six times as long without this.
+      prove PlainProcessor { ..@plain(), pc: next, cycles: deadline - left + 1 }
+          == now.execute() by {
+        cases opcode
       }
 
       pc = next
