@@ -51,6 +51,7 @@ fn message_for(source: Str) -> Text? {
 
 test message_for {
   ".memory x 3\n.input 2\n.input 2\nfail"        => "line 3: the input is already declared"
+  "set r1, -0x8000000000000000"                  => "line 1: '-0x8000000000000000' is out of range"
   ".input 0\n.input 0"                           => "line 2: the input is already declared"
   ".memory x 3\n.input -1\nfail"                 => "line 2: '-1' is out of range"
   ".input 4\n.memory x 3\n.scoreboard s 5\nfail" => "line 1: '4' is out of range"
@@ -201,4 +202,10 @@ test "an error gives its line" {
   }
 
   expect false
+}
+
+test "an input that's larger than memory is reported after a mnemonic, and before an operand" {
+  expect message_for(".input 4\n.memory x 3\nnop")
+    == "line 3: 'nop' isn't an instruction or a directive"
+  expect message_for(".memory x 3\njump away\n.input 4") == "line 3: '4' is out of range"
 }

@@ -20,6 +20,12 @@ test "a bound at the start leaves just the cheaper rosters" {
     == [" costs 19", " costs 16", " costs 15"]
 }
 
+test "a bound that no roster beats prints nothing, and succeeds" {
+  var stdout = FakeStdout.new()
+  with Console = edit stdout { improve(week, 15) }
+  expect stdout.out.is_empty()
+}
+
 test "a later bound that's better is used" {
   var processor = Processor(assemble(source), week, max_words: 1000)
   expect next_cost(edit processor) == 38

@@ -9,3 +9,6 @@ const readme: Str = embed "../README.md"
 pub fn is_in_readme(host: Text) -> Bool {
   host.cut_text("\nconst ").1 is some(code) and readme.contains("\nconst {code}```")
 }
+
+// Whether README.md shows just these lines as an example's output.
+pub fn is_output_in_readme(printed: Text) -> Bool { readme.contains("```text\n{printed}```") }

@@ -32,6 +32,11 @@ test "a finished search isn't passed off as the answer for new costs" {
   expect run_host(week) == ("So far: [1, 3, 1, 0, 2, 3, 0]\n", none)
 }
 
+test "too few costs are refused, and no file is written" {
+  expect run_host(week[..24]) == ("", "the input has 24 words, and the program takes 28")
+  expect Fs.files.is_empty()
+}
+
 // A cost is changed, the table is cut short, or it runs on.
 type Change = none_at_all | cost(u8, u8) | cut(u8) | more(List<u8>)
 

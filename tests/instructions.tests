@@ -46,6 +46,11 @@ test r3_after {
   "call r15, f\nadd r3, r3, 1\njump end\nf: set r3, 4\nreturn r15", 0, 0 => 5
 }
 
+test "a hexadecimal number can set a word's top bit" {
+  found = solutions("set r1, 0x8000000000000000\nyield r0, [0]")
+  expect found.map(solution => solution.registers[1]) == [-9223372036854775808]
+}
+
 // Whether a branch is taken when its register is below, at and above its value.
 fn taken(branch: Str) -> List<Bool> {
   [-1, 0, 1].map(r1 => r3_after("{branch} r1, r2, end\nset r3, 1", r1, 0) == 0)

@@ -121,6 +121,15 @@ test "resuming limits memory and scoreboard together" {
   expect Processor.resume(both, max_words: 5).scoreboard == [0, 0, 0]
 }
 
+test "a damaged save is reported as damaged, and not as over the limit" {
+  var bytes = load(".memory x 2\nfail").save()
+  expect Processor.resume(bytes, max_words: 1) fails error
+    and "{error}" == "the program asks for 2 words, and max_words is 1"
+
+  bytes[bytes.size - 1] ^= 1 << each(0..8)
+  expect Processor.resume(bytes, max_words: 1) fails error and "{error}" == "the save is damaged"
+}
+
 test "a program isn't a save, and a save isn't a program" {
   expect Processor.resume(assemble("fail")) fails :not_a_save
   expect Processor(before_commit().save()) fails :bad_header

@@ -1,6 +1,6 @@
 // Choosing, failing and committing, on programs that are small enough to work out by hand.
 
-import ./helpers { load, solutions }
+import ./helpers { load, next_solution, solutions }
 
 // Returns r1 and r2 from each solution.
 fn pairs(source: Str) -> List<(Int, Int)> {
@@ -23,6 +23,24 @@ test "alternatives are tried in program order, and the newest choice first" {
     """)
 
   expect found == [(1, 0), (1, 1), (2, 0), (2, 1), (3, 0), (3, 1)]
+}
+
+test "the code after a choose runs first, even if its label is earlier" {
+  var processor = load("""
+           jump start
+    back:  set r1, 2
+           yield r0, [0]
+    start: choose back
+           set r1, 1
+           yield r0, [0]
+    """)
+
+  for (r1, cycles) in [(1, 4), (2, 7)] {
+    solution = next_solution(edit processor) else panic("too few solutions")
+    expect solution.registers[1] == r1 and solution.cycles == cycles
+  }
+
+  expect next_solution(edit processor) is none and processor.cycles == 8
 }
 
 test "a pick counts upward, and fails if its range is empty" {
@@ -143,6 +161,26 @@ test "what was written under a committed choice is kept, until an older choice u
 
   expect found.map(solution => solution.words) == [[5, 2], [7, 8]]
   expect found.all(solution => solution.peak_trail == 3)
+}
+
+test "commits one by one cost more than a commit_to, and what they keep outlasts the search" {
+  for (commits, cycles) in [("commit\ncommit\ncommit\ncommit", 39), ("commit_to 0", 30)] {
+    var processor = load("""
+      .memory x 4
+      again: choose out
+             store r1, [x + r1]
+             add r1, r1, 1
+             blt r1, 4, again
+             {commits}
+             yield r1, [x]
+      out:   fail
+      """)
+
+    solution = next_solution(edit processor) else panic("no solution")
+    expect solution.words == [0, 1, 2, 3] and solution.cycles == cycles and solution.peak_trail == 4
+    expect next_solution(edit processor) is none and processor.cycles == cycles + 1
+    expect processor.memory() == [0, 1, 2, 3]
+  }
 }
 
 test "the latest solution outlasts a failure, a fault and the end of the search" {

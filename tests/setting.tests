@@ -114,3 +114,14 @@ test "a word is trailed once, whether the host or the program writes it first" {
   expect processor.run(1) is :paused and processor.cycles == 4 and processor.trail_size() == 2
   expect next_solution(edit processor) is none and processor.memory() == [5, 6]
 }
+
+test "a word that's set to the value that it has is trailed, and a failure pays for that" {
+  var processor = load(".memory x 1\nchoose out\nfail\nout: fail", [5])
+  expect processor.run(1) is :paused
+  var untouched = copy processor
+  processor.set_memory(0, 5)
+  expect processor.trail_size() == 1
+  expect next_solution(edit processor) is none and processor.cycles == 4
+  expect next_solution(edit untouched) is none and untouched.cycles == 3
+  expect untouched.peak_trail() == 0
+}
