@@ -1,3 +1,5 @@
+import ./tests/messages { assembly_message }
+
 test "a program with labels, directives and comments" {
   program = assemble("""
     ; Names can stand for constants and addresses.
@@ -44,12 +46,7 @@ test "an input's length is a constant, and changes nothing else in the program" 
   }
 }
 
-fn message_for(source: Str) -> Text? {
-  _ = assemble(source) catch error { return "{error}" }
-  none
-}
-
-test message_for {
+test assembly_message {
   ".memory x 3\n.input 2\n.input 2\nfail"        => "line 3: the input is already declared"
   "set r1, -0x8000000000000000"                  => "line 1: '-0x8000000000000000' is out of range"
   ".input 0\n.input 0"                           => "line 2: the input is already declared"
@@ -196,16 +193,12 @@ test "a product or a sum that overflows even 128 bits is refused" {
 
 test "an error gives its line" {
   expect assemble("\n\nnop") fails AssemblyError { line: 3, .. }
-  _ = assemble("set r1, 1\r\n\r\njump away\r\nset r1, 2") catch error {
-    expect "{error}" == "line 3: 'away' isn't defined"
-    return
-  }
-
-  expect false
+  expect assembly_message("set r1, 1\r\n\r\njump away\r\nset r1, 2")
+    == "line 3: 'away' isn't defined"
 }
 
 test "an input that's larger than memory is reported after a mnemonic, and before an operand" {
-  expect message_for(".input 4\n.memory x 3\nnop")
+  expect assembly_message(".input 4\n.memory x 3\nnop")
     == "line 3: 'nop' isn't an instruction or a directive"
-  expect message_for(".memory x 3\njump away\n.input 4") == "line 3: '4' is out of range"
+  expect assembly_message(".memory x 3\njump away\n.input 4") == "line 3: '4' is out of range"
 }

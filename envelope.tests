@@ -1,3 +1,5 @@
+import ./tests/messages { message_of }
+
 // The program "abc", and the words 258 and -2. The CRC was worked out by another program.
 const sample: List<u8> = concat([
   "BTSV",
@@ -36,11 +38,6 @@ test "a count of words that aren't there is refused" {
   }
 }
 
-fn refusal_of(bytes: [u8]) -> Text? {
-  _ = Reader(bytes) catch error { return "{error}" }
-  none
-}
-
 fn sample_with(offset: Size, byte: u8) -> List<u8> {
   var bytes = copy sample
   bytes[offset] = byte
@@ -49,16 +46,24 @@ fn sample_with(offset: Size, byte: u8) -> List<u8> {
 
 test "each kind of damage has its message" {
   for size in 0..4 {
-    expect refusal_of(sample[..size]) == "the bytes aren't a save"
+    expect message_of(() => Reader(sample[..size])) == "the bytes aren't a save"
   }
 
-  for size in 4..sample.size { expect refusal_of(sample[..size]) == "the save is damaged" }
-  expect refusal_of(sample + [0]) == "the save is damaged"
-  expect refusal_of(sample + sample) == "the save is damaged"
-  expect refusal_of(sample_with(3, 'W')) == "the bytes aren't a save"
-  expect refusal_of(sample_with(4, 2)) == "the save is of version 2, and only 1 can be resumed"
+  for size in 4..sample.size {
+    expect message_of(() => Reader(sample[..size])) == "the save is damaged"
+  }
+
+  for longer in [sample + [0], sample + sample] {
+    expect message_of(() => Reader(longer)) == "the save is damaged"
+  }
+
+  (other_mark, other_version) = (sample_with(3, 'W'), sample_with(4, 2))
+  expect message_of(() => Reader(other_mark)) == "the bytes aren't a save"
+  expect message_of(() => Reader(other_version))
+    == "the save is of version 2, and only 1 can be resumed"
   for offset in 8..sample.size {
-    expect refusal_of(sample_with(offset, sample[offset] ^ 1)) == "the save is damaged"
+    changed = sample_with(offset, sample[offset] ^ 1)
+    expect message_of(() => Reader(changed)) == "the save is damaged"
   }
 }
 
@@ -67,6 +72,6 @@ test "a program's size that doesn't leave whole words is refused" {
     var bytes = copy sample[..43]
     bytes.store_le64(16, u64.wrap(size))
     bytes.put_le64(crc.crc64(0, bytes))
-    expect refusal_of(bytes) == "the save holds a state that no search can reach"
+    expect message_of(() => Reader(bytes)) == "the save holds a state that no search can reach"
   }
 }

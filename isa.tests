@@ -1,3 +1,5 @@
+import ./tests/messages { message_of }
+
 // "add r1, r2, r3 - 2", with 258 words of memory and 3 of scoreboard.
 const sample: List<u8> = concat([
   "BTP1",
@@ -26,7 +28,7 @@ test "a declared input can't be cut off, unmarked or larger than memory" {
   expect decode(sample_with_input + [0]) fails :wrong_size
   expect decode(sample + sample_with_input[32..]) fails :wrong_size
   for size in [u64(259), 1 << 32, u64.max_value()] {
-    expect refusal_of(sample_with_input[..32] + size.le_bytes())
+    expect message_of(() => decode(sample_with_input[..32] + size.le_bytes()))
       == "the program takes more input than its memory holds"
   }
 }
@@ -72,14 +74,10 @@ test "each bad field is refused" {
   expect decode(sample_with(20, 1)) fails :bad_target(0)
 }
 
-fn refusal_of(bytes: [u8]) -> Text? {
-  _ = decode(bytes) catch error { return "{error}" }
-  none
-}
-
 test "a refusal says when the header or the size is bad" {
-  expect refusal_of(sample[..15]) == "the bytes don't begin with a program's header"
-  expect refusal_of(sample[..31]) == "the program isn't the size that its header gives"
+  expect message_of(() => decode(sample[..15])) == "the bytes don't begin with a program's header"
+  expect message_of(() => decode(sample[..31]))
+    == "the program isn't the size that its header gives"
 }
 
 test "a refusal says which instruction is bad" {
@@ -97,7 +95,7 @@ test "a refusal says which instruction is bad" {
   for (offset, byte, expected) in cases {
     var bytes = encode(program)
     bytes[32 + offset] = byte
-    expect refusal_of(bytes) == expected
+    expect message_of(() => decode(bytes)) == expected
   }
 }
 

@@ -1,5 +1,6 @@
 import random
 import system { FakeLog, FakeStdout }
+import /tests/messages { assembly_message, message_of }
 
 // Owned text, so that a thorough run doesn't damage a search into one that never ends.
 fn load(source: Text, input: [Int]) -> Processor {
@@ -201,29 +202,21 @@ test "eight queens can be saved and resumed after every step" {
 }
 
 test "the roster is refused if it keeps its best cost with a plain store" {
-  _ = assemble(roster.replace("store_score r2, [best]", "store r2, [best]")) catch error {
-    expect "{error}"
-      == "line 41: '[best]' is on the scoreboard, and this instruction uses ordinary memory"
-    return
-  }
-
-  expect false
-}
-
-fn refusal_of(source: Text, input: [Int]) -> Text? {
-  _ = load(source, input) catch error { return "{error}" }
-  none
+  expect assembly_message(roster.replace("store_score r2, [best]", "store r2, [best]"))
+    == "line 41: '[best]' is on the scoreboard, and this instruction uses ordinary memory"
 }
 
 test "the demos refuse an input of the wrong length" {
   week = costs.flat_map(night => copy night[..])
-  expect refusal_of(roster, week + week[..8]) == "the input has 36 words, and the program takes 28"
-  expect refusal_of(roster, week[..24]) == "the input has 24 words, and the program takes 28"
-  expect refusal_of(roster, List.filled(100, 1))
+  expect message_of(() => load(roster, week + week[..8]))
+    == "the input has 36 words, and the program takes 28"
+  expect message_of(() => load(roster, week[..24]))
+    == "the input has 24 words, and the program takes 28"
+  expect message_of(() => load(roster, List.filled(100, 1)))
     == "the input has 100 words, and the program takes 28"
-  expect refusal_of(sudoku, cells("{puzzle}\n"))
+  expect message_of(() => load(sudoku, cells("{puzzle}\n")))
     == "the input has 82 words, and the program takes 81"
-  expect refusal_of(queens, [8, 8]) == "the input has 2 words, and the program takes 1"
+  expect message_of(() => load(queens, [8, 8])) == "the input has 2 words, and the program takes 1"
 }
 
 const files: [(Str, Str)] = embed "../demo/"
@@ -233,7 +226,9 @@ test "every program in this folder starts on just one length of input" {
   for (name, source) in files {
     if not name.ends_with(".asm") { continue }
     for size in 0..200 {
-      if refusal_of(source, List.filled(size, 1)) is none { accepted.push((name, size)) }
+      if message_of(() => load(source, List.filled(size, 1))) is none {
+        accepted.push((name, size))
+      }
     }
   }
 

@@ -1,4 +1,5 @@
 import system { FakeDisk, FakeStdout }
+import /tests/messages { message_of }
 import ./helpers { is_in_readme, week }
 
 with Fs, Disk, FileInfo, FileControl = FakeDisk.new()
@@ -9,11 +10,8 @@ expect is_in_readme(this_host)
 
 // What a run of the host printed, and its failure.
 fn run_host(minds: [Int]) -> (Text, Text?) {
-  var stdout = FakeStdout.new(), failure: Text? = none
-  with Console = edit stdout {
-    search("roster.save", minds) catch error { failure = "{error}" }
-  }
-
+  var stdout = FakeStdout.new()
+  failure = with Console = edit stdout { message_of(() => search("roster.save", minds)) }
   (stdout.out.utf8_lossy(), failure)
 }
 

@@ -2,6 +2,7 @@
 
 import backtrack { DoesNotFit, Processor, assemble }
 import ./helpers { load, next_solution }
+import ./messages { message_of }
 
 const takes_two = ".const n 2\n.input n\n.memory x 3\nset r1, 3\nyield r1, [x]"
 
@@ -26,12 +27,9 @@ test "a program that declares its input can be saved and resumed after every ste
   expect processor.run(1) is :exhausted and processor.cycles == 6
 }
 
-fn refusal_of(source: Str, input: [Int]) -> Text? {
-  _ = load(source, input) catch error { return "{error}" }
-  none
-}
+fn loading_message(source: Str, input: [Int]) -> Text? { message_of(() => load(source, input)) }
 
-test refusal_of {
+test loading_message {
   takes_two, [4, 5, 0]                                  => "the input has 3 words, and the program takes 2"
   takes_two, []                                         => "the input has 0 words, and the program takes 2"
   takes_two, [4, 5, 6, 7]                               => "the input has 4 words, and the program takes 2"
@@ -43,8 +41,9 @@ test refusal_of {
 
 test "a program that doesn't declare its input takes any that fits" {
   source = takes_two.replace(".input n\n", "")
-  for size in 0..=3 { expect refusal_of(source, [4, 5, 0][..size]) is none }
-  expect refusal_of(source, [4, 5, 6, 7]) == "the input has 4 words, and the program's memory has 3"
+  for size in 0..=3 { expect loading_message(source, [4, 5, 0][..size]) is none }
+  expect loading_message(source, [4, 5, 6, 7])
+    == "the input has 4 words, and the program's memory has 3"
 }
 
 test "any other length is refused, with both lengths" (declared: u8, spare: u8, input: List<Int>) {

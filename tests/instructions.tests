@@ -2,6 +2,7 @@
 
 import backtrack { Cause, Fault, Processor, assemble }
 import ./helpers { load, solutions }
+import ./messages { message_of }
 
 const lowest = Int.min_value()
 const highest = Int.max_value()
@@ -143,12 +144,11 @@ test "a header that asks for gigabytes is refused before anything is allocated" 
   )
 }
 
-fn message_for(source: Str, input: [Int]) -> Text {
-  _ = solutions(source, input) catch error { return "{error}" }
-  ""
+fn running_message(source: Str, input: [Int]) -> Text? {
+  message_of(() => solutions(source, input))
 }
 
-test message_for {
+test running_message {
   "set r1, 1\nload r1, [r1]", [] => "instruction 1: address 1 is outside memory"
   "commit", []                   => "instruction 0: a commit would discard more choices than are open"
   "commit_to 2", []              => "instruction 0: a commit would keep 2 choices, and fewer are open"

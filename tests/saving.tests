@@ -3,6 +3,7 @@
 import backtrack { DoesNotFit, Processor, Solution, assemble }
 import crc
 import ./helpers { load, next_solution }
+import ./messages { message_of }
 
 fn resumed(processor: Processor) -> Processor { Processor.resume(processor.save()) }
 
@@ -77,11 +78,6 @@ test "a solution isn't yielded again, and a search that's over stays over" {
   }
 }
 
-fn fault_of(edit processor: Processor) -> Text? {
-  _ = processor.run(100) catch fault { return "{fault}" }
-  none
-}
-
 test "a fault is reported again" {
   for (source, message) in [
     ("set r1, 1\ndiv r1, r1, 0", "instruction 1: division by zero"),
@@ -89,7 +85,7 @@ test "a fault is reported again" {
   ] {
     var processor = load(source)
     for _ in 0..3 {
-      expect fault_of(edit processor) == message and processor.cycles == 1
+      expect message_of(() => processor.run(100)) == message and processor.cycles == 1
       processor = resumed(processor)
     }
   }
@@ -123,11 +119,11 @@ test "resuming limits memory and scoreboard together" {
 
 test "a damaged save is reported as damaged, and not as over the limit" {
   var bytes = load(".memory x 2\nfail").save()
-  expect Processor.resume(bytes, max_words: 1) fails error
-    and "{error}" == "the program asks for 2 words, and max_words is 1"
+  expect message_of(() => Processor.resume(bytes, max_words: 1))
+    == "the program asks for 2 words, and max_words is 1"
 
   bytes[bytes.size - 1] ^= 1 << each(0..8)
-  expect Processor.resume(bytes, max_words: 1) fails error and "{error}" == "the save is damaged"
+  expect message_of(() => Processor.resume(bytes, max_words: 1)) == "the save is damaged"
 }
 
 test "a program isn't a save, and a save isn't a program" {

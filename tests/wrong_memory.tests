@@ -3,16 +3,12 @@
 import backtrack { assemble }
 import random
 import ./helpers { load }
+import ./messages { assembly_message }
 
 // So a and s are 0, b is 2 and t is 3, and what follows begins on line 5.
 const names = ".memory a 2\n.memory b 1\n.scoreboard s 3\n.scoreboard t 1\n"
 
-fn error_in(source: Str) -> Text? {
-  _ = assemble(source) catch error { return "{error}" }
-  none
-}
-
-fn refusal(lines: Str) -> Text? { error_in(names + lines) }
+fn refusal(lines: Str) -> Text? { assembly_message(names + lines) }
 
 fn on_scoreboard(line: Int, operand: Str) -> Text {
   "line {line}: '{operand}' is on the scoreboard, and this instruction uses ordinary memory"
@@ -247,8 +243,8 @@ test "a count that doesn't fit is reported just where a value that didn't fit wo
 test "a count can be doubled 62 times, and no more" {
   var source = ".scoreboard s 1\n.const c0 s\n"
   for n in 0..62 { source.add(".const c{n + 1} c{n} + c{n}\n") }
-  expect error_in("{source}load r1, [c62 - c61 - c61]") is none
-  expect error_in("{source}load r1, [c62 + c62 + c62 + c62]")
+  expect assembly_message("{source}load r1, [c62 - c61 - c61]") is none
+  expect assembly_message("{source}load r1, [c62 + c62 + c62 + c62]")
     == on_scoreboard(65, "[c62 + c62 + c62 + c62]")
-  expect error_in("{source}.const c63 c62 + c62") == "line 65: 'c62 + c62' is out of range"
+  expect assembly_message("{source}.const c63 c62 + c62") == "line 65: 'c62 + c62' is out of range"
 }
