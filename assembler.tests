@@ -1,3 +1,6 @@
+// What the assembler makes of a source, and its errors. The rule on an address that names the wrong
+// memory has its own file, tests/wrong_memory.tests.
+
 import ./tests/messages { assembly_message }
 
 test "a program with labels, directives and comments" {
@@ -44,20 +47,6 @@ test "an input's length is a constant, and changes nothing else in the program" 
   for (text, size) in [("0", u32(0)), ("n", 2), ("2 * n - 1 ; All of memory.", 3)] {
     expect assemble("{above}.input {text}\n{below}") == Program { ..plain, input_size: size }
   }
-}
-
-test assembly_message {
-  ".memory x 3\n.input 2\n.input 2\nfail"        => "line 3: the input is already declared"
-  "set r1, -0x8000000000000000"                  => "line 1: '-0x8000000000000000' is out of range"
-  ".input 0\n.input 0"                           => "line 2: the input is already declared"
-  ".memory x 3\n.input -1\nfail"                 => "line 2: '-1' is out of range"
-  ".input 4\n.memory x 3\n.scoreboard s 5\nfail" => "line 1: '4' is out of range"
-  ".memory x 3\n.input 0x100000001"              => "line 2: '0x100000001' is out of range"
-  ".memory x 0xffffffff\n.input 0xffffffff"      => none
-  ".memory x 3\n.input n\n.const n 2"            => "line 2: 'n' isn't defined"
-  ".input"                                       => "line 1: '' isn't the kind of operand that goes here"
-  ".input r0"                                    => "line 1: 'r0' isn't the kind of operand that goes here"
-  ".scoreboard s 1\nload r1, [s]\n.input 1"      => "line 3: '1' is out of range"
 }
 
 test "any instruction's operands end up in their fields" (drawn: Instruction) {
@@ -189,6 +178,28 @@ test "a product or a sum that overflows even 128 bits is refused" {
   for text in ["{square} * 4", "{square} + {square} + {square}"] {
     expect problem_in("set r1, {text}") == :out_of_range(text)
   }
+}
+
+test assembly_message {
+  "nop"                                     => "line 1: 'nop' isn't an instruction or a directive"
+  "jump"                                    => "line 1: this takes 1 operand"
+  "set 1, 1"                                => "line 1: '1' isn't the kind of operand that goes here"
+  "r1: fail"                                => "line 1: 'r1' can't be used as a name"
+  "a: fail\na: fail"                        => "line 2: 'a' is already defined"
+  ".memory a -1"                            => "line 1: '-1' is out of range"
+  "jump end\nend:"                          => "line 1: 'end' isn't the label of an instruction"
+  "mark r0"                                 => "line 1: r0 is always 0, and can't be written"
+  "set r1, -0x8000000000000000"             => "line 1: '-0x8000000000000000' is out of range"
+  ".memory x 3\n.input 2\n.input 2\nfail"   => "line 3: the input is already declared"
+  ".input 0\n.input 0"                      => "line 2: the input is already declared"
+  ".memory x 3\n.input -1\nfail"            => "line 2: '-1' is out of range"
+  ".input 4\n.memory x 3\n.scoreboard s 5\nfail" => "line 1: '4' is out of range"
+  ".memory x 3\n.input 0x100000001"         => "line 2: '0x100000001' is out of range"
+  ".memory x 0xffffffff\n.input 0xffffffff" => none
+  ".memory x 3\n.input n\n.const n 2"       => "line 2: 'n' isn't defined"
+  ".input"                                  => "line 1: '' isn't the kind of operand that goes here"
+  ".input r0"                               => "line 1: 'r0' isn't the kind of operand that goes here"
+  ".scoreboard s 1\nload r1, [s]\n.input 1" => "line 3: '1' is out of range"
 }
 
 test "an error gives its line" {

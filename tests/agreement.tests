@@ -98,7 +98,7 @@ test "arbitrary instructions agree with the model" (seed: u64, word: Int) {
   }
 }
 
-// The ticket's limit on the size of a save.
+// README.md's limit on the size of a save.
 fn largest_save(program: [u8], processor: Processor) -> Int {
   latest = processor.latest_solution?.words.size else 0
   words = processor.memory().size + processor.scoreboard.size + latest

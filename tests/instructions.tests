@@ -1,6 +1,6 @@
-// Each instruction by itself, and each way that a program can go wrong.
+// Each instruction by itself, and each fault.
 
-import backtrack { Cause, Fault, Processor, assemble }
+import backtrack { Cause, Fault }
 import ./helpers { load, solutions }
 import ./messages { message_of }
 
@@ -130,42 +130,16 @@ test "the input is at the start of memory, and a yield hands over the words that
   expect solution.words == [8, 9, 0] and solution.cycles == 5
 }
 
-test "a program or an input that doesn't fit is refused" {
-  bytes = assemble(".memory a 2\n.scoreboard b 1")
-  expect Processor(bytes, [1, 2], max_words: 3).memory() == [1, 2]
-  expect Processor(bytes, [1, 2, 3], max_words: 3) fails backtrack.DoesNotFit.input(3, 2)
-  expect Processor(bytes, max_words: 2) fails backtrack.DoesNotFit.memory(3, 2)
-}
+fn fault_message(source: Str) -> Text? { message_of(() => solutions(source)) }
 
-test "a header that asks for gigabytes is refused before anything is allocated" {
-  expect load(".memory a 0xffffffff\n.scoreboard b 0xffffffff") fails backtrack.DoesNotFit.memory(
-    0x1_ffff_fffe,
-    10_000,
-  )
-}
-
-fn running_message(source: Str, input: [Int]) -> Text? {
-  message_of(() => solutions(source, input))
-}
-
-test running_message {
-  "set r1, 1\nload r1, [r1]", [] => "instruction 1: address 1 is outside memory"
-  "commit", []                   => "instruction 0: a commit would discard more choices than are open"
-  "commit_to 2", []              => "instruction 0: a commit would keep 2 choices, and fewer are open"
-  "load_score r1, [2]", []       => "instruction 0: address 2 is outside the scoreboard"
-  "rem r1, r1, 0", []            => "instruction 0: division by zero"
-  "shl r1, r1, 64", []           => "instruction 0: a shift by 64 isn't from 0 to 63"
-  "set r1, 9\nreturn r1", []     => "instruction 1: a return to 9 is outside the program"
-  "set r1, 2\nyield r1, [5]", [] => "instruction 1: memory doesn't have 2 words at address 5"
-  "set r1, 1", []                => "instruction 1: the program ran past its last instruction"
-  "nop", []                      => "line 1: 'nop' isn't an instruction or a directive"
-  "jump", []                     => "line 1: this takes 1 operand"
-  "set 1, 1", []                 => "line 1: '1' isn't the kind of operand that goes here"
-  "r1: fail", []                 => "line 1: 'r1' can't be used as a name"
-  "a: fail\na: fail", []         => "line 2: 'a' is already defined"
-  ".memory a -1", []             => "line 1: '-1' is out of range"
-  "jump end\nend:", []           => "line 1: 'end' isn't the label of an instruction"
-  "mark r0", []                  => "line 1: r0 is always 0, and can't be written"
-  ".memory a 1", [1, 2]          => "the input has 2 words, and the program's memory has 1"
-  ".memory a 10001", []          => "the program asks for 10001 words, and max_words is 10000"
+test fault_message {
+  "set r1, 1\nload r1, [r1]" => "instruction 1: address 1 is outside memory"
+  "commit"                   => "instruction 0: a commit would discard more choices than are open"
+  "commit_to 2"              => "instruction 0: a commit would keep 2 choices, and fewer are open"
+  "load_score r1, [2]"       => "instruction 0: address 2 is outside the scoreboard"
+  "rem r1, r1, 0"            => "instruction 0: division by zero"
+  "shl r1, r1, 64"           => "instruction 0: a shift by 64 isn't from 0 to 63"
+  "set r1, 9\nreturn r1"     => "instruction 1: a return to 9 is outside the program"
+  "set r1, 2\nyield r1, [5]" => "instruction 1: memory doesn't have 2 words at address 5"
+  "set r1, 1"                => "instruction 1: the program ran past its last instruction"
 }

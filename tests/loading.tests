@@ -1,8 +1,22 @@
-// A program that declares its input only starts on one of that length.
+// A program only starts if it and its input fit, and the input is as long as any `.input` says.
 
 import backtrack { DoesNotFit, Processor, assemble }
 import ./helpers { load, next_solution }
 import ./messages { message_of }
+
+test "a program or an input that doesn't fit is refused" {
+  bytes = assemble(".memory a 2\n.scoreboard b 1")
+  expect Processor(bytes, [1, 2], max_words: 3).memory() == [1, 2]
+  expect Processor(bytes, [1, 2, 3], max_words: 3) fails DoesNotFit.input(3, 2)
+  expect Processor(bytes, max_words: 2) fails DoesNotFit.memory(3, 2)
+}
+
+test "a header that asks for gigabytes is refused before anything is allocated" {
+  expect load(".memory a 0xffffffff\n.scoreboard b 0xffffffff") fails DoesNotFit.memory(
+    0x1_ffff_fffe,
+    10_000,
+  )
+}
 
 const takes_two = ".const n 2\n.input n\n.memory x 3\nset r1, 3\nyield r1, [x]"
 
@@ -36,6 +50,8 @@ test loading_message {
   ".input 0\n.memory x 3\nfail", []                     => none
   ".input 0\n.memory x 3\nfail", [0, 0]                 => "the input has 2 words, and the program takes 0"
   ".memory x 1\n.input 3\n.memory y 2\nfail", [1, 2, 3] => none
+  ".memory a 1", [1, 2]                                 => "the input has 2 words, and the program's memory has 1"
+  ".memory a 10001", []                                 => "the program asks for 10001 words, and max_words is 10000"
   ".input 1\n.memory x 10001", []                       => "the program asks for 10001 words, and max_words is 10000"
 }
 

@@ -1,4 +1,7 @@
-// README.md's host that saves between slices, on a disk that fails and a machine that crashes.
+// A host that saves between slices, on a disk that fails and a machine that crashes.
+//
+// It has the loop of demo/saving_host.stet, but its own short program and slices, so that a
+// simulation can crash it between many saves.
 
 import backtrack { Processor, assemble }
 import io
