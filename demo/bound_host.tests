@@ -1,17 +1,11 @@
 import system { FakeStdout }
-import ./helpers { is_in_readme, week }
+import ./helpers { costs_of, is_in_readme, remaining_rosters, week }
 
 const this_host: Str = embed "bound_host.stet"
 
 expect is_in_readme(this_host)
 
 fn next_cost(edit processor: Processor) -> Int? { processor.next()?.registers[2] }
-
-fn remaining_costs(edit processor: Processor) -> List<Int> {
-  var found = List<Int>()
-  while next_cost(edit processor) is some(cost) { found.push(cost) }
-  found
-}
 
 test "a bound at the start leaves just the cheaper rosters" {
   var stdout = FakeStdout.new()
@@ -30,7 +24,7 @@ test "a later bound that's better is used" {
   var processor = Processor(assemble(source), week, max_words: 1000)
   expect next_cost(edit processor) == 38
   give_bound(edit processor, 17)
-  expect remaining_costs(edit processor) == [16, 15]
+  expect costs_of(remaining_rosters(edit processor)) == [16, 15]
 }
 
 test "a later bound that's worse brings no dearer roster" {
@@ -41,7 +35,7 @@ test "a later bound that's worse brings no dearer roster" {
 
   processor = Processor.resume(processor.save())
   give_bound(edit processor, 20)
-  expect remaining_costs(edit processor) == []
+  expect costs_of(remaining_rosters(edit processor)) == []
   latest = processor.latest_solution else panic("no latest solution")
   expect latest.words == [1, 3, 1, 0, 2, 3, 0] and latest.registers[2] == 15
 }
@@ -53,9 +47,11 @@ test "bounds between solutions skip just the rosters that don't beat all that's 
 ) {
   var processor = Processor(assemble(source), week, max_words: 1000), lowest = Int.max_value()
   var unbounded = copy processor
-  all_costs = remaining_costs(edit unbounded)
+  all_costs = costs_of(remaining_rosters(edit unbounded))
   for step in steps + [:next] {
     match step {
+      // A bound that's given at a pause can be lost, as README.md warns, so here a run goes on to
+      // the next solution. The test below pauses, and expects less.
       :next | :run(_) => {
         found = next_cost(edit processor)
         expect found == all_costs.first_where(cost => cost < lowest)
@@ -85,6 +81,6 @@ test "no bound, even at a pause, brings a roster that's no cheaper than the last
     }
   }
 
-  found.extend(remaining_costs(edit processor))
+  found.extend(costs_of(remaining_rosters(edit processor)))
   for at in 1..found.size { expect found[at] < found[at - 1] }
 }
