@@ -67,9 +67,12 @@ type Term { text: Str, is_subtracted: Bool }
 // What an operand adds up.
 type Sum { registers: List<Register>, constant: Int, mentions: List<Mention> }
 
+// Each stage goes through the whole source before the next begins. So their order decides which of
+// several errors is reported, and NOTES.md promises this order.
 pub fn assemble(source: Str) -> Program fails AssemblyError {
-  claim if succeeds { result.code.size <= u32.max_value() }
-  claim if succeeds { (result.input_size else 0) <= result.memory_size }
+  claim if succeeds {
+    result.code.size <= u32.max_value() and isa.input_fits(result)
+  }
 
   var assembler = Assembler {}
   for index, text in source.lines() {
@@ -77,14 +80,8 @@ pub fn assemble(source: Str) -> Program fails AssemblyError {
     assembler.read_line(text, line) catch problem { fail AssemblyError { line, problem } }
   }
 
-  if assembler.input is some(input) and input.size > assembler.memory_size {
-    fail AssemblyError { line: input.line, problem: :out_of_range(input.text) }
-  }
-
-  // A program's header has 32 bits for the number of instructions.
-  if assembler.statements.get(u32.max_value()) is some(excess) {
-    fail AssemblyError { line: excess.line, problem: :out_of_range(excess.opcode.mnemonic) }
-  }
+  assembler.check_input()
+  assembler.check_code_size()
 
   var code = List<Instruction>()
   for at in 0..assembler.statements.size {
@@ -99,6 +96,30 @@ pub fn assemble(source: Str) -> Program fails AssemblyError {
     scoreboard_size: assembler.scoreboard_size,
     code,
     input_size: assembler.input?.size,
+  }
+}
+
+fn Assembler.check_input(self) fails AssemblyError {
+  if @input is some(input) and input.size > @memory_size {
+    fail AssemblyError { line: input.line, problem: :out_of_range(input.text) }
+  }
+}
+
+// A program's header has 32 bits for the number of instructions.
+fn Assembler.check_code_size(self) fails AssemblyError {
+  if @statements.get(u32.max_value()) is some(excess) {
+    fail AssemblyError { line: excess.line, problem: :out_of_range(excess.opcode.mnemonic) }
+  }
+}
+
+fn Assembler.check_addresses(self) fails AssemblyError {
+  claim succeeds
+    == every address in @addresses { exact_count(address.mentions, address.wrong_memory) == 0 }
+
+  for Address { line, text, mentions, wrong_memory } in @addresses {
+    if counts.count(mentions, wrong_memory) != 0 {
+      fail AssemblyError { line, problem: :wrong_memory(text, wrong_memory) }
+    }
   }
 }
 
@@ -197,17 +218,6 @@ fn Assembler.instruction(edit self, at: Size) -> Instruction fails Problem {
 
 fn wrong_memory_for(opcode: Opcode) -> MemoryKind {
   if opcode is :load_score | :store_score { :ordinary } else { :scoreboard }
-}
-
-fn Assembler.check_addresses(self) fails AssemblyError {
-  claim succeeds
-    == every address in @addresses { exact_count(address.mentions, address.wrong_memory) == 0 }
-
-  for Address { line, text, mentions, wrong_memory } in @addresses {
-    if counts.count(mentions, wrong_memory) != 0 {
-      fail AssemblyError { line, problem: :wrong_memory(text, wrong_memory) }
-    }
-  }
 }
 
 fn Assembler.target(self, name: Str) -> u32 fails Problem {

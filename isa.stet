@@ -165,16 +165,20 @@ pub spec fn is_encoding(bytes: [u8], program: Program) -> Bool {
     and every at, instruction in program.code { spells(instruction_bytes(bytes, at), instruction) }
 }
 
-// Whether each target is in the code, and nothing writes r0.
-pub spec fn is_loadable(code: [Instruction]) -> Bool {
-  every instruction in code {
-    instruction.target < code.size and not instruction.writes_r0()
+// Whether memory has room for any input that the program declares.
+pub spec fn input_fits(program: Program) -> Bool {
+  (program.input_size else 0) <= program.memory_size
+}
+
+// Whether the input fits, each target is in the code, and nothing writes r0.
+pub spec fn is_loadable(program: Program) -> Bool {
+  input_fits(program) and every instruction in program.code {
+    instruction.target < program.code.size and not instruction.writes_r0()
   }
 }
 
 pub proof fn decoding_undoes_encoding(bytes: [u8], program: Program) {
-  require is_encoding(bytes, program), is_loadable(program.code), bytes.size <= Size.max_items()
-  require (program.input_size else 0) <= program.memory_size
+  require is_encoding(bytes, program), is_loadable(program), bytes.size <= Size.max_items()
 
   claim decode(bytes) == program
 }
@@ -217,10 +221,7 @@ spec fn is_program(bytes: [u8]) -> Bool {
 pub fn decode(bytes: [u8]) -> Program fails Malformed {
   // It accepts every well-formed program and nothing else, and reads each field from its place.
   claim succeeds == is_program(bytes)
-  claim if succeeds { is_encoding(bytes, result) }
-  claim if succeeds {
-    is_loadable(result.code) and (result.input_size else 0) <= result.memory_size
-  }
+  claim if succeeds { is_encoding(bytes, result) and is_loadable(result) }
 
   has_input = bytes.starts_with(magic_with_input)
   if bytes.size < header_size or not (has_input or bytes.starts_with(magic)) { fail :bad_header }

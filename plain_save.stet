@@ -59,8 +59,8 @@ pub spec fn solution_words(latest: PlainSolution?) -> [Int] {
 
 // What's true of a processor once it's loaded or resumed, and after every step.
 pub spec fn is_sound(now: PlainProcessor) -> Bool {
-  is_loadable(now.code)
-    and (now.input_size else 0) <= now.memory.words.size
+  program_of(now) is some(program)
+    and is_loadable(program)
     and now.pc <= now.code.size
     and now.registers[0] == 0
     and (every choice in now.choices { is_sound_choice(choice, now.code.size) })

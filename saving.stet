@@ -73,8 +73,7 @@ pub fn Processor.resume(bytes: [u8], max_words: Size = system.default_decode_lim
 }
 
 fn read_processor(edit reader: Reader, take program: Program) -> Processor fails BadSave {
-  proved require isa.is_loadable(program.code) and program.code.size <= u32.max_value()
-  proved require (program.input_size else 0) <= program.memory_size
+  proved require isa.is_loadable(program) and program.code.size <= u32.max_value()
 
   spec words = (old reader).rest()
 
