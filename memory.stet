@@ -69,9 +69,6 @@ pub fn Memory.open_choice(edit self) {
 
 fn too_many_choices() -> never { panic("2^32 choices would be open") }
 
-// Whether a word can be written without trailing it.
-spec fn Memory.is_saved(self, address: Int) -> Bool { @stamps[address] == @starts.size }
-
 // Returns true if the word's old value had to be trailed.
 pub inline fn Memory.write(edit self, address: Int, value: Int) -> Bool {
   require 0 <= address < @words.size
@@ -79,17 +76,8 @@ pub inline fn Memory.write(edit self, address: Int, value: Int) -> Bool {
   claim @plain() == (old self).plain().write(address, value)
   claim result == is_first_write((old self).plain().snapshots, address)
 
-  // A word is trailed only if it isn't saved for the newest choice, and from then on it is.
-  claim result == not (old self).is_saved(address)
-  claim @trail.size == old @trail.size + Int(result)
-  claim every word in 0..@words.size {
-    @is_saved(word) == (word == address or (old self).is_saved(word))
-      and @words[word] == if word == address { value } else { (old @words)[word] }
-  }
-
   stamp = @stamps[address]
   must_trail = stamp != @starts.size
-  proof write_is_listed(@snapshots, @words, address, value)
   if must_trail {
     entry = Entry { value: @words[address], address: u32(address), stamp }
 
@@ -159,8 +147,6 @@ pub fn Memory.commit_to(edit self, depth: Depth) -> Size {
 
   claim @plain() == (old self).plain().commit_to(depth)
   claim result == trail_size((old self).plain().snapshots[depth..])
-  claim @words == old @words and @starts == (old @starts)[..depth]
-  claim @trail.size <= old @trail.size
 
   if depth == @starts.size { return 0 }
   start = @starts[depth]

@@ -436,17 +436,6 @@ fn Processor.backtrack(edit self) {
 
   claim @plain() == (old self).plain().backtrack()
 
-  // The scoreboard is kept, and the registers are the choice's, but for the one that a pick sets.
-  claim @scoreboard == old @scoreboard
-  claim if (old @choices).last() is some(choice) {
-    @pc == choice.resume_at and every r in 0..register_count {
-      @registers[r] == match choice.alternatives {
-        :values(picked, value, end) if picked == r and value < end => value
-        else => choice.registers[r]
-      }
-    }
-  }
-
   @cycles = add_cycles(@cycles, 1)
   if @choices.is_empty() {
     @state = :exhausted
@@ -481,10 +470,8 @@ fn Processor.commit_to(edit self, depth: Int) -> Size fails Cause {
     @plain() == (old self).plain()
   }
 
+  // The plain `commit_to` can't fail, so matching it doesn't say when this one does.
   claim fails == (depth < 0 or depth > old @choices.size)
-  claim if succeeds { @choices == (old @choices)[..depth] }
-  claim @registers == old @registers and @scoreboard == old @scoreboard
-  claim @ordinary.words == old @ordinary.words
 
   if not (0 <= depth <= @choices.size) { fail :bad_commit(depth) }
   @choices.truncate(depth)

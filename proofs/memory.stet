@@ -12,19 +12,19 @@ spec fn stamp_of(snapshots: [Snapshot], address: Int) -> Int {
 }
 
 // Whether an entry has a word's value and stamp from when the newest choice was opened.
-spec fn saves(entry: Entry, snapshots: [Snapshot]) -> Bool {
+spec fn has_old_value(entry: Entry, snapshots: [Snapshot]) -> Bool {
   snapshots.last() is some(newest)
     and entry.address < newest.words.size
     and entry.value == newest.words[entry.address]
     and entry.stamp == stamp_of(snapshots[..snapshots.size - 1], entry.address)
 }
 
-// Whether some entries save just the words that were written under the newest choice, each once.
+// Whether some entries trail just the words that were written under the newest choice, each once.
 spec fn is_stretch(entries: [Entry], snapshots: [Snapshot]) -> Bool {
   snapshots.last() is some(newest)
     and entries.size == newest.written.size
     and (every at in 0..entries.size {
-      entries[at].address == newest.written[at] and saves(entries[at], snapshots)
+      entries[at].address == newest.written[at] and has_old_value(entries[at], snapshots)
     })
     and every at in 0..entries.size {
       every earlier in 0..at { newest.written[earlier] != newest.written[at] }
@@ -64,15 +64,9 @@ proof fn trail_has_size(trail: [Entry], starts: [Int], snapshots: [Snapshot]) {
 
 proof fn write_extends_trail(trail: [Entry], starts: [Int], snapshots: [Snapshot], entry: Entry) {
   require is_trail(trail, starts, snapshots)
-  require is_first_write(snapshots, entry.address), saves(entry, snapshots)
+  require is_first_write(snapshots, entry.address), has_old_value(entry, snapshots)
 
   claim is_trail(trail + [entry], starts, with_write(snapshots, entry.address))
-}
-
-proof fn write_is_listed(snapshots: [Snapshot], words: [Int], address: Int, value: Int) {
-  require lists_every_change(snapshots, words), 0 <= address < words.size
-
-  claim lists_every_change(with_write(snapshots, address), words.with_item_at(address, value))
 }
 
 proof fn writes_go_to_newest(snapshots: [Snapshot], addresses: [Int]) {
@@ -167,7 +161,7 @@ proof fn inherit_entries(
   require every at in 0..entries.size {
     entries[at].address == written[at]
       and is_first_write(snapshots, written[at]) == (entries[at].stamp < snapshots.size)
-      and (entries[at].stamp >= snapshots.size or saves(entries[at], snapshots))
+      and (entries[at].stamp >= snapshots.size or has_old_value(entries[at], snapshots))
   }
 
   require every at in 0..written.size {
@@ -288,7 +282,7 @@ proof fn commit_trail(
       commit_keeps_older(snapshots[..older], newest.words, depth)
       prove every at in 0..entries.size {
         is_first_write(before, newest.written[at]) == (entries[at].stamp < depth)
-          and (entries[at].stamp >= depth or saves(entries[at], before))
+          and (entries[at].stamp >= depth or has_old_value(entries[at], before))
       } by {
         commit_word(snapshots[..older], newest.words, depth, entries[at].address)
       }
