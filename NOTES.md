@@ -4,6 +4,8 @@
 None.
 
 ## Rules that must always hold
+To find a rule's claims, look under the same number and title in proved.stet.
+
 1. **Failure.** After a failure, my registers and memory are exactly as they were at the newest
    remaining choice, even if the host has set a word since.
 2. **The scoreboard.** Nothing that I or the host write there is ever undone.

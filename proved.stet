@@ -1,8 +1,10 @@
-// The rules in NOTES.md, as a search program's author relies on them, over any number of steps
-// and of words that the host sets.
+// The claims for the rules in NOTES.md, under the same numbers and titles.
 //
-// They're proved of the plain processor, which the real one is proved to match. So a mistake that
-// was made in both would still have to get past these.
+// Those on running and on setting a word are proved of the plain processor, which the real one is
+// proved to match. So a mistake that was made in both would still have to get past them. Those on
+// loading, saving and resuming are proved of the real processor's own calls.
+
+part proofs/rules
 
 import ./envelope { program_in }
 import ./isa { Opcode, Program, is_encoding }
@@ -10,6 +12,8 @@ import ./plain_memory { Snapshot, committed, is_first_write, trail_size, with_wr
 import ./plain_processor { PlainChoice, PlainProcessor }
 import ./plain_save { is_save_of, is_sound, program_of, saved_words }
 import ./processor { Processor, is_within_limits }
+
+// ---- Terms that the claims share
 
 // Whether the next step carries out an instruction with this opcode.
 pub spec fn is_at(now: PlainProcessor, opcode: Opcode) -> Bool {
@@ -61,31 +65,7 @@ pub spec fn fails_back_to(now: PlainProcessor, depth: Int, moves: [Move]) -> Boo
     and fails_back_to(moved(now, move), depth, moves[1..])
 }
 
-// No instruction, failure, commit or set word alters a choice that stays open.
-proof fn move_keeps_choices(now: PlainProcessor, depth: Int, move: Move) {
-  require 0 < depth <= min(now.choices.size, moved(now, move).choices.size)
-  require move is not :step or now.state is not :failing or now.choices.size > depth
-
-  spec next = moved(now, move)
-
-  claim next.choices[..depth] == now.choices[..depth]
-  claim next.memory.snapshots[depth - 1].words == now.memory.snapshots[depth - 1].words
-}
-
-proof fn moves_keep_choices(now: PlainProcessor, depth: Int, moves: [Move]) {
-  require 0 < depth <= now.choices.size, fails_back_to(now, depth, moves)
-  decreases moves.size
-
-  spec failed = after(now, moves)
-
-  claim failed.state is :failing and failed.choices == now.choices[..depth]
-  claim failed.memory.snapshots[depth - 1].words == now.memory.snapshots[depth - 1].words
-
-  if moves.first() is some(move) {
-    move_keeps_choices(now, depth, move)
-    moves_keep_choices(moved(now, move), depth, moves[1..])
-  }
-}
+// ---- 1. Failure, and 3. Order
 
 // The code after a `choose` runs first. When that fails, the alternative runs with exactly the
 // registers and memory that the `choose` had. The choice is then gone, so it isn't tried again.
@@ -175,6 +155,16 @@ pub proof fn no_choice_is_lost(now: PlainProcessor) {
   claim now.step().choices.size >= now.choices.size - Int(now.state is :failing)
 }
 
+// ---- 2. The scoreboard
+
+// No step but `store_score` changes the scoreboard, so what it or the host writes is never undone.
+pub proof fn scoreboard_is_kept(now: PlainProcessor) {
+  claim is_at(now, :store_score) or now.step().scoreboard == now.scoreboard
+}
+
+// ---- 4. Commits
+// Rule 1's moves may commit, so its claims show that an older choice can still undo everything.
+
 // A commit discards just the choices that it names, and changes no value.
 pub proof fn commit_only_discards(now: PlainProcessor) {
   require is_at(now, :commit) or is_at(now, :commit_to)
@@ -189,63 +179,7 @@ pub proof fn commit_only_discards(now: PlainProcessor) {
   claim now.step().registers == now.registers and now.step().memory.words == now.memory.words
 }
 
-// No step but `store_score` changes the scoreboard, so what it or the host writes is never undone.
-pub proof fn scoreboard_is_kept(now: PlainProcessor) {
-  claim is_at(now, :store_score) or now.step().scoreboard == now.scoreboard
-}
-
-// Each yield is counted, and becomes the latest solution. No failure or fault alters either.
-pub proof fn latest_solution_is_kept(now: PlainProcessor) {
-  spec next = now.step()
-
-  claim if now.yielded() is some(words) {
-    next.solution_count == now.solution_count + 1
-      and next.latest_solution is some(latest)
-      and latest.words == words
-  } else {
-    next.solution_count == now.solution_count and next.latest_solution == now.latest_solution
-  }
-}
-
-// A search only ends by a failure with no choice open, and only `fail`, `pick` and `yield` start a
-// failure. A fault changes nothing, so it can't pass for a search with no solutions.
-pub proof fn search_never_ends_early(now: PlainProcessor) {
-  claim if now.state is not :exhausted and now.step().state is :exhausted {
-    now.state is :failing and now.choices.is_empty()
-  }
-
-  claim if now.state is :running and now.step().state is :failing {
-    is_at(now, :backtrack) or is_at(now, :pick) or is_at(now, :yield)
-  }
-
-  claim if now.fault() is not none { now.step() == now }
-}
-
-// Setting a word runs nothing, costs no cycles, and changes only memory, its trail or the
-// scoreboard. So a search that's over stays over. A fault is reported again too.
-pub proof fn setting_runs_nothing(now: PlainProcessor, move: Move) {
-  require move is not :step
-
-  spec next = moved(now, move)
-
-  claim next == PlainProcessor { ..now, memory: next.memory, scoreboard: next.scoreboard }
-  claim next.fault() == now.fault()
-}
-
-// A run with an earlier deadline either ends in the same way or pauses on the way there. So pausing
-// changes no solution, no fault and no count.
-pub proof fn pausing_changes_nothing(now: PlainProcessor, pause_at: Int, deadline: Int) {
-  require pause_at <= deadline
-  decreases (max(pause_at - now.cycles, 0), Int(now.state is :running))
-
-  spec first = now.run(pause_at)
-
-  claim now.run(deadline) == if first.ending is :paused { first.after.run(deadline) } else { first }
-
-  if now.state is not :exhausted and now.cycles < pause_at and now.fault() is none {
-    pausing_changes_nothing(now.step(), pause_at, deadline)
-  }
-}
+// ---- 5. The trail
 
 pub spec fn stored_address(now: PlainProcessor) -> Int? {
   if is_at(now, :store) { now.operands(now.code[now.pc]).address } else { none }
@@ -283,33 +217,135 @@ pub proof fn set_word_is_trailed_once(now: PlainProcessor, word: Int, value: Int
   claim is_first_write(later, address) == (is_first_write(before, address) and word != address)
 }
 
-proof fn write_grows_trail(snapshots: [Snapshot], address: Int) {
-  claim trail_size(with_write(snapshots, address))
-    == trail_size(snapshots) + Int(is_first_write(snapshots, address))
-}
+// ---- 6. Counts
+// `Processor.run` and `Processor.next` claim to give the plain processor's counts.
 
-proof fn writes_grow_trail(snapshots: [Snapshot], addresses: [Int]) {
-  decreases addresses.size
+// A run with an earlier deadline either ends in the same way or pauses on the way there. So pausing
+// changes no solution, no fault and no count.
+pub proof fn pausing_changes_nothing(now: PlainProcessor, pause_at: Int, deadline: Int) {
+  require pause_at <= deadline
+  decreases (max(pause_at - now.cycles, 0), Int(now.state is :running))
 
-  claim trail_size(with_writes(snapshots, addresses)) <= trail_size(snapshots) + addresses.size
+  spec first = now.run(pause_at)
 
-  if addresses.size > 0 {
-    writes_grow_trail(snapshots, addresses[..addresses.size - 1])
+  claim now.run(deadline) == if first.ending is :paused { first.after.run(deadline) } else { first }
+
+  if now.state is not :exhausted and now.cycles < pause_at and now.fault() is none {
+    pausing_changes_nothing(now.step(), pause_at, deadline)
   }
 }
 
-proof fn commit_never_grows_trail(snapshots: [Snapshot], depth: Int) {
-  require depth >= 0
-  decreases snapshots.size
+// Each yield is counted, and becomes the latest solution. No failure or fault alters either.
+pub proof fn latest_solution_is_kept(now: PlainProcessor) {
+  spec next = now.step()
 
-  claim trail_size(committed(snapshots, depth)) <= trail_size(snapshots)
-
-  if snapshots.size > depth {
-    older = snapshots[..snapshots.size - 1]
-    commit_never_grows_trail(older, depth)
-    writes_grow_trail(committed(older, depth), snapshots[snapshots.size - 1].written)
+  claim if now.yielded() is some(words) {
+    next.solution_count == now.solution_count + 1
+      and next.latest_solution is some(latest)
+      and latest.words == words
+  } else {
+    next.solution_count == now.solution_count and next.latest_solution == now.latest_solution
   }
 }
+
+// ---- 7. Bad programs
+// `isa.decode` and `Processor.new` claim which bytes load, and `Processor.run` where a fault is.
+
+// A search only ends by a failure with no choice open, and only `fail`, `pick` and `yield` start a
+// failure. A fault changes nothing, so it can't pass for a search with no solutions.
+pub proof fn search_never_ends_early(now: PlainProcessor) {
+  claim if now.state is not :exhausted and now.step().state is :exhausted {
+    now.state is :failing and now.choices.is_empty()
+  }
+
+  claim if now.state is :running and now.step().state is :failing {
+    is_at(now, :backtrack) or is_at(now, :pick) or is_at(now, :yield)
+  }
+
+  claim if now.fault() is not none { now.step() == now }
+}
+
+// ---- 8. The wrong memory
+// Its claims are on `Assembler.check_addresses`, `counts.count` and `Counts.of`.
+
+// ---- 9. The input
+
+// A program that declares its input never starts on an input of another length.
+pub proof fn input_is_as_declared(bytes: [u8], program: Program, input: [Int], max_words: Size) {
+  require is_encoding(bytes, program)
+
+  claim if program.input_size is some(declared) and input.size != declared {
+    Processor(bytes, input, max_words) fails
+  }
+}
+
+// ---- 10. Setting a word
+// `Processor.set_memory` and `Processor.set_scoreboard` claim the rule itself.
+
+// Setting a word runs nothing, costs no cycles, and changes only memory, its trail or the
+// scoreboard. So a search that's over stays over. A fault is reported again too.
+pub proof fn setting_runs_nothing(now: PlainProcessor, move: Move) {
+  require move is not :step
+
+  spec next = moved(now, move)
+
+  claim next == PlainProcessor { ..now, memory: next.memory, scoreboard: next.scoreboard }
+  claim next.fault() == now.fault()
+}
+
+// ---- 11. Resuming
+
+// What a host can see or run depends only on the plain processor, and resuming gives back the same
+// one. So a search that's saved and resumed, however often, does just what it would have done.
+pub proof fn resuming_undoes_saving(processor: Processor, max_words: Size) {
+  require is_sound(processor.plain()), is_within_limits(processor, max_words)
+
+  claim Processor.resume(processor.save(), max_words).plain() == processor.plain()
+}
+
+// A save depends on nothing but the plain processor, so not on when the host paused or resumed.
+pub proof fn same_point_gives_same_bytes(one: Processor, other: Processor) {
+  require one.plain() == other.plain()
+
+  claim one.save() == other.save() by { has_one_save(one.save(), other.save(), one.plain()) }
+}
+
+// A save keeps within the size that README.md gives.
+pub proof fn save_is_small(processor: Processor) {
+  spec program_size = 16 + 16 * processor.plain().code.size
+  spec latest_size = processor.latest_solution?.words.size else 0
+
+  claim processor.save().size
+    <= 512
+      + program_size
+      + 8 * (processor.memory().size + processor.scoreboard.size + latest_size)
+      + 168 * processor.depth()
+      + 16 * processor.trail_size()
+}
+
+// ---- 12. Bad saves
+// `Processor.resume` claims that any save it accepts, even a forged one, gives a sound processor.
+
+pub spec fn is_damaged(save: [u8], bytes: [u8]) -> Bool {
+  bytes != save
+    and (bytes.is_prefix_of(save)
+      or save.is_prefix_of(bytes)
+      or (bytes.size == save.size
+        and any at in 0..save.size { bytes == save.with_item_at(at, bytes[at]) }))
+}
+
+// A save is refused if it's cut short, lengthened or changed in one byte.
+pub proof fn damage_is_refused(processor: Processor, bytes: [u8], max_words: Size) {
+  claim if processor.save() returns save and is_damaged(save, bytes) {
+    Processor.resume(bytes, max_words) fails
+  } by {
+    if processor.save() returns save { damage_breaks_envelope(save, bytes) }
+  }
+}
+
+// ---- 13. The host's safety
+// See `never panics` and `terminates` on the calls in backtrack.stet, processor.stet and
+// saving.stet.
 
 // How many choices and trail entries a processor holds.
 pub spec fn held(now: PlainProcessor) -> Int { now.choices.size + trail_size(now.memory.snapshots) }
@@ -332,82 +368,21 @@ pub proof fn cycles_limit_growth(now: PlainProcessor, moves: [Move]) {
   }
 }
 
-// A program that declares its input never starts on an input of another length.
-pub proof fn input_is_as_declared(bytes: [u8], program: Program, input: [Int], max_words: Size) {
-  require is_encoding(bytes, program)
+// ---- 14. The roster demo
+// It has no claim. demo/roster.tests compares it with a search of every roster.
 
-  claim if program.input_size is some(declared) and input.size != declared {
-    Processor(bytes, input, max_words) fails
-  }
-}
-
-// Whether r0 is 0, now and in each choice, and no instruction or open pick would set it.
-pub spec fn has_zero_r0(now: PlainProcessor) -> Bool {
-  now.registers[0] == 0
-    and (every choice in now.choices {
-      choice.registers[0] == 0 and choice.alternatives is not :values(0, _, _)
-    })
-    and every instruction in now.code { not instruction.writes_r0() }
-}
-
-pub proof fn r0_starts_at_zero(bytes: [u8], input: [Int], max_words: Size) {
-  claim if Processor(bytes, input, max_words) returns loaded { has_zero_r0(loaded.plain()) }
-}
-
-// Loading refuses each instruction that could change r0.
-pub proof fn r0_stays_zero(now: PlainProcessor) {
-  require has_zero_r0(now)
-
-  claim has_zero_r0(now.step())
-}
-
-// A save depends on nothing but the plain processor, so not on when the host paused or resumed.
-pub proof fn same_point_gives_same_bytes(one: Processor, other: Processor) {
-  require one.plain() == other.plain()
-
-  claim one.save() == other.save() by { has_one_save(one.save(), other.save(), one.plain()) }
-}
-
-proof fn has_one_save(one: [u8], other: [u8], now: PlainProcessor) {
-  require is_save_of(one, now), is_save_of(other, now)
-
-  claim one == other
-
-  if program_of(now) is some(program) {
-    isa.has_one_encoding(program_in(one), program_in(other), program)
-    envelope.has_one_form(one, other, program_in(one), saved_words(now))
-  }
-}
-
-// A save keeps within the size that README.md gives.
-pub proof fn save_is_small(processor: Processor) {
-  spec program_size = 16 + 16 * processor.plain().code.size
-  spec latest_size = processor.latest_solution?.words.size else 0
-
-  claim processor.save().size
-    <= 512
-      + program_size
-      + 8 * (processor.memory().size + processor.scoreboard.size + latest_size)
-      + 168 * processor.depth()
-      + 16 * processor.trail_size()
-}
+// ---- Soundness, which rules 11 and 12 rely on
 
 // A processor is sound once it's loaded, and `resume` claims the same. It then stays sound.
 pub proof fn loading_is_sound(bytes: [u8], input: [Int], max_words: Size) {
   claim if Processor(bytes, input, max_words) returns loaded { is_sound(loaded.plain()) }
 }
 
-proof fn step_stays_sound(now: PlainProcessor) {
-  require is_sound(now)
-
-  claim is_sound(now.step())
-}
-
 pub proof fn run_stays_sound(now: PlainProcessor, deadline: Int) {
   require is_sound(now)
   decreases (max(deadline - now.cycles, 0), Int(now.state is :running))
 
-  claim is_sound(now.run(deadline).after) and has_zero_r0(now)
+  claim is_sound(now.run(deadline).after)
 
   step_stays_sound(now)
   if now.state is not :exhausted and now.cycles < deadline and now.fault() is none {
@@ -422,39 +397,15 @@ pub proof fn setting_stays_sound(now: PlainProcessor, move: Move) {
   claim is_sound(moved(now, move))
 }
 
-// What a host can see or run depends only on the plain processor, and resuming gives back the same
-// one. So a search that's saved and resumed, however often, does just what it would have done.
-pub proof fn resuming_undoes_saving(processor: Processor, max_words: Size) {
-  require is_sound(processor.plain()), is_within_limits(processor, max_words)
+// So r0 is 0 in any processor that was loaded or resumed, whatever it and the host have done since.
+pub proof fn r0_is_always_zero(now: PlainProcessor, moves: [Move]) {
+  require is_sound(now)
+  decreases moves.size
 
-  claim Processor.resume(processor.save(), max_words).plain() == processor.plain()
-}
+  claim after(now, moves).registers[0] == 0
 
-// A save is refused if it's cut short, lengthened or changed in one byte.
-pub proof fn damage_is_refused(processor: Processor, bytes: [u8], max_words: Size) {
-  claim if processor.save() returns save and is_damaged(save, bytes) {
-    Processor.resume(bytes, max_words) fails
-  } by {
-    if processor.save() returns save { damage_breaks_envelope(save, bytes) }
-  }
-}
-
-pub spec fn is_damaged(save: [u8], bytes: [u8]) -> Bool {
-  bytes != save
-    and (bytes.is_prefix_of(save)
-      or save.is_prefix_of(bytes)
-      or (bytes.size == save.size
-        and any at in 0..save.size { bytes == save.with_item_at(at, bytes[at]) }))
-}
-
-proof fn damage_breaks_envelope(save: [u8], bytes: [u8]) {
-  require envelope.is_intact(save)
-
-  claim not is_damaged(save, bytes) or not envelope.is_intact(bytes)
-
-  prove every at in 0..min(save.size, bytes.size) {
-    bytes == save or bytes != save.with_item_at(at, bytes[at]) or not envelope.is_intact(bytes)
-  } by {
-    envelope.damage_shows(save, at, bytes[at], [])
+  if moves.first() is some(move) {
+    if move is :step { step_stays_sound(now) } else { setting_stays_sound(now, move) }
+    r0_is_always_zero(moved(now, move), moves[1..])
   }
 }
