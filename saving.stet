@@ -72,6 +72,7 @@ pub fn Processor.resume(bytes: [u8], max_words: Size = system.default_decode_lim
   read_processor(edit reader, program)
 }
 
+// Reads the words that follow the program, in the order of README.md's table of the format.
 fn read_processor(edit reader: Reader, take program: Program) -> Processor fails BadSave {
   proved require isa.is_loadable(program) and program.code.size <= u32.max_value()
 
@@ -85,57 +86,19 @@ fn read_processor(edit reader: Reader, take program: Program) -> Processor fails
     if is_saved_in(saved, old program, words) and saved.cycles < 1 << 62 {
       succeeds and result.plain() == saved.plain()
     }
+  } by {
+    parts_are_in_order(saved, words)
   }
 
-  cycles = reader.word()
-  if u64.wrap(cycles) >= cycle_limit { fail BadSave.too_many_cycles }
+  cycles = read_cycles(edit reader)
   solution_count = read_at_most(edit reader, cycles)
   state = State.all.get(reader.word()) else fail BadSave.impossible
   pc = read_at_most(edit reader, program.code.size)
   registers = read_registers(edit reader)
   scoreboard = reader.words(program.scoreboard_size)
-  prove words == [cycles, solution_count, Int(state), pc] + registers + scoreboard + reader.rest()
-  prove every saved: Processor {
-    if is_saved_in(saved, program, words) {
-      (saved.cycles, saved.solution_count, saved.state, saved.pc)
-          == (cycles, solution_count, state, pc)
-        and saved.registers == registers
-        and saved.scoreboard == scoreboard
-        and reader.rest()
-          == memory_words(saved.ordinary.plain())
-            + choices_words(saved.plain().choices)
-            + solution_words(plain_solution(saved.latest_solution))
-    }
-  }
-
-  ordinary = read_memory(edit reader, program.memory_size)
-  prove every saved: Processor {
-    if is_saved_in(saved, program, words) {
-      saved.ordinary.plain() == ordinary.plain()
-        and reader.rest()
-          == choices_words(saved.plain().choices)
-            + solution_words(plain_solution(saved.latest_solution))
-    }
-  }
-
-  prove every saved: Processor {
-    if is_saved_in(saved, program, words) {
-      saved.choices.size == ordinary.depth()
-        and are_next(saved.choices, reader.rest(), program.code.size)
-    }
-  }
-
-  proof memory.snapshots_have_one_size(ordinary)
+  ordinary = read_memory(edit reader, program.memory_size)  // This reads the trail too.
   if state is :exhausted and ordinary.depth() > 0 { fail BadSave.impossible }
-
   choices = read_choices(edit reader, ordinary.depth(), program.code.size)
-  prove every saved: Processor {
-    if is_saved_in(saved, program, words) {
-      saved.choices == choices
-        and reader.rest() == solution_words(plain_solution(saved.latest_solution))
-    }
-  }
-
   var latest_solution: Solution? = none
   if solution_count > 0 {
     latest_solution = read_solution(edit reader, cycles, ordinary)
@@ -143,6 +106,7 @@ fn read_processor(edit reader: Reader, take program: Program) -> Processor fails
 
   if not reader.is_at_end() { fail BadSave.impossible }
 
+  proof memory.snapshots_have_one_size(ordinary)
   Processor {
     code: program.code,
     input_size: program.input_size,
@@ -156,6 +120,17 @@ fn read_processor(edit reader: Reader, take program: Program) -> Processor fails
     solution_count,
     latest_solution,
   }
+}
+
+// The count is read as unsigned, so a negative one is refused as too many cycles.
+fn read_cycles(edit reader: Reader) -> Int fails BadSave {
+  claim succeeds == ((old reader).rest().first() is some(first) and 0 <= first < 1 << 62)
+  claim if succeeds {
+    result == (old reader).rest()[0] and reader.rest() == (old reader).rest()[1..]
+  }
+
+  cycles = reader.word()
+  if u64.wrap(cycles) < cycle_limit { cycles } else { fail :too_many_cycles }
 }
 
 fn read_at_most(edit reader: Reader, limit: Int) -> Int fails BadSave {
