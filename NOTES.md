@@ -34,7 +34,6 @@ To find a rule's claims, look under the same number and title in proved.stet.
     all whose totals are below 2^63 - 1, and each is yielded with its true cost.
 
 ## Other rules
-- An instruction that faults takes no cycles.
 - `run` pauses only between instructions, so the last one can go over the budget by its extra
   cycles. A budget of 0 or less does nothing.
 - When a search is over, what was written with no choice open is still in memory.

@@ -1,11 +1,12 @@
 # backtrack
-An invented processor that undoes its own work, so that a search program needs no undo code.
-`choose` records an alternative, `fail` puts the registers and memory back and takes it, and
-`commit` discards it. This Stet package takes a program's bytes and yields its solutions one at a
-time, with cycle counts and peak trail use. A search can be saved as bytes and resumed in another
-process. It has an assembler too.
+This Stet package is for writing searches, such as puzzle and rostering solvers, without any code to
+undo a failed guess. It's an invented processor that does the undoing itself. You write a search in
+its assembly language, and your Stet program, the *host*, gets the solutions one at a time. The host
+can also pause a search, set its words, and save it to be resumed in another process.
 
-Add it with `stet add PATH_TO_THIS_FOLDER local/backtrack`, and then:
+## A first search
+Make a project with `stet new search tool empty`, and in its folder add this package with
+`stet add PATH_TO_THIS_FOLDER local/backtrack`. Put this in src/main.stet, and run `stet run`.
 
 ```stet
 import local/backtrack { Processor, assemble }
@@ -38,27 +39,117 @@ fn main() {
 [5, 2] at cycle 113, peak trail 2
 ```
 
+The first three lines of `source` ask for one word of input, and name some memory. The input goes at
+the start of memory, so `total` is 7. The rest does what every search does:
+1. It guesses. The first `pick` tries each number from 0 to 5 in r1, and the second tries each lower
+   number in r2. Both start from r0, which is always 0.
+2. It tests the guess, and runs `fail` if that's wrong. The processor then puts the registers and
+   memory back as they were at the newest guess, and carries on with its next number.
+3. It hands over an answer with `yield`, here the two words at `pair`. When the host asks for
+   another, the search goes on as if that one had failed.
+
+Each solution comes with two counts. *Cycles* measure the work so far. The *trail* is the stack of
+old values that failures put back in memory, and its peak is the most that it has held.
+
 demo/ has eight queens, a sudoku, and a roster that's improved by branch and bound. Build it with
 `stet build demo/main.stet -o tmp/demo`, and run `tmp/demo`.
+
+## The instructions
+A word is a signed 64-bit number, and arithmetic wraps. There are 16 registers, and r0 is always 0.
+Memory and the scoreboard each have their own addresses, which count words from 0. **A failure
+restores the registers and memory, and never the scoreboard.** The instruction decides which one an
+address is in, and the assembler refuses an address that names the other.
+
+Below, `a` and `b` are registers. `x` is a constant, a register or their sum, and an `[address]` is
+the sum of a constant and up to two registers.
+
+| Instruction | What it does |
+|-|-|
+| `choose label` | Opens a choice, and carries on. A failure closes the choice and resumes at the label. |
+| `pick a, b, x` | Opens a choice that sets `a` to each number from `b` up to `x - 1` in turn, or fails if there are none. The choice stays open until its last number has failed. |
+| `fail` | Returns to the newest open choice. If there's none, the search is over. |
+| `commit` | Discards the newest choice, and changes no value. |
+| `mark a`, `commit_to x` | `mark` sets `a` to the number of open choices. `commit_to` discards all but the oldest `x`. |
+| `yield a, [address]` | Hands the host `a` words of memory as a solution. Asking for the next one is a failure. |
+| `load a, [address]`, `store a, [address]` | Read and write memory. |
+| `load_score a, [address]`, `store_score a, [address]` | Read and write the scoreboard. |
+| `set a, x` | Sets `a` to `x`. |
+| `add a, b, x`, and `sub mul div rem and or xor shl shr` | Set `a` from `b` and `x`. `div` rounds toward 0, `rem` has the sign of `b`, and `shr` shifts in zeros. |
+| `popcount a, x`, `ctz a, x` | Count the one bits, or the trailing zero bits, of `x`. |
+| `jump label`, `beq a, x, label`, and `bne blt ble bgt bge` | Jump always, or if `a` compares so with `x`. |
+| `call a, label`, `return a` | `call` puts the next instruction's number in `a`, and jumps. `return` jumps to that number. |
+
+**Faults.** The call fails with a `Fault`, which has the instruction's number from 0, if an address
+or a return is out of range, a divisor is 0, a shift isn't from 0 to 63, a commit names choices that
+aren't open, or the program runs past its end. That ends the search: it isn't a `fail`. The
+instruction changes nothing and takes no cycles, and every later `run` or `next` reports it again.
+
+**The trail** holds a word's old value at most once for each open choice, and nothing when none is
+open. A commit drops the entries that no remaining choice needs, so a loop that chooses, writes and
+commits doesn't grow it. Registers are copied into the choice, and aren't trailed.
+
+**Cycles.** An instruction takes one, and one more for each word that it trails, restores or yields.
+A commit takes one more for each trail entry of the choices that it discards. So if n nested choices
+each write a different word, committing them one by one takes about n²/2 cycles, and one `commit_to`
+about n. Resuming after a solution, and passing a pick that has run out, each cost what a `fail`
+does.
+
+## Assembly
+A source has one instruction on a line, with an optional `label:` before it and `; comment`
+after it. A constant joins names and decimal or `0x` numbers with `+`, `-` and `*`, and each may
+have a minus sign, as in `n * -2`. `.const name n` names one, and `.memory name n` or `.scoreboard
+name n` reserves the next `n` words and names their first address. A directive can only use names
+from above it.
+
+**The input.** `.input n` says that the input is exactly `n` words. It reserves no memory and costs
+no cycles. A program may have one, with `n` from 0 to the size of all its ordinary memory. Loading
+it with any other length, even one that's longer than memory, fails with
+`DoesNotFit.declared_input(size, n)`, which prints as `the input has 36 words, and the program takes
+28`. **Without `.input`, any input that fits in memory is accepted,** so a short one ends in zeros,
+and a long one runs into the program's working memory.
+
+**`.input` checks only the length, and not the values.** So it doesn't stop a host from giving the
+demos a sudoku cell outside 0 to 9, more than 32 queens, or a negative cost.
+
+**The wrong memory.** A name from `.memory` belongs to ordinary memory, and a name from
+`.scoreboard` to the scoreboard. Every sum has a count for each of the two:
+- A name that's a term by itself counts 1 for its memory if it's added, and -1 if it's subtracted. A
+  minus sign on the name turns that round, so `x - -a` adds `a`.
+- A `.const` name carries both counts of the sum that defined it. If either doesn't fit a word, the
+  `.const` is refused as out of range. An address's own counts are exact at any size.
+- Numbers, registers, labels and products count nothing.
+
+An address is refused if its count isn't 0 for the memory that its instruction doesn't use, even in
+code that never runs. `yield` uses ordinary memory. The distance between two names of the same
+memory, `b - a`, may be used in either.
+
+```text
+line 36: '[best]' is on the scoreboard, and this instruction uses ordinary memory
+```
+
+Only addresses are checked, so any name may be a value or a size. **An address that reaches an
+instruction through a register isn't checked:** if `best` is on the scoreboard, `set r2, best` and
+then `store r1, [r2]` overwrites ordinary memory, with no error.
 
 ## The calls
 | Call | What it does |
 |-|-|
 | `assemble(source)` | Returns a program's bytes, or fails with the line that's wrong. isa.stet gives their format. |
-| `Processor(bytes, input, max_words)` | Checks and loads a program, with the input at address 0. All else starts at 0. The input has to be as long as any `.input` says. The last two are optional. |
+| `Processor(bytes, input, max_words)` | Checks and loads a program, with the input at address 0. All else starts at 0. The input has to be as long as any `.input` says. `input` and `max_words` are optional. |
 | `next()`, or a `for` loop | Runs to the next solution, which has `words`, `registers`, `cycles` and `peak_trail`. |
 | `run(max_cycles)` | The same, but returns `:solution(s)`, `:exhausted`, or `:paused` once the cycles are spent. `run(1)` is a single step. |
 | `registers`, `memory()`, `scoreboard`, `cycles`, `peak_trail()`, `trail_size()`, `depth()` | Read the processor between calls. `depth()` is the number of open choices. |
 | `solution_count`, `latest_solution` | How many solutions it has yielded, and the latest just as it was handed over, or none. Both outlast a failure, a fault and the end of the search. |
 | `set_scoreboard(address, value)`, `set_memory(address, value)` | Set a word of the scoreboard, or of ordinary memory. They work at any time between calls, and cost no cycles. |
 | `save()` | Returns the whole processor as bytes. It works at any time between calls, changes nothing and costs no cycles. |
-| `Processor.resume(bytes, max_words)` | Checks a save, and returns a processor that carries on from it. The limit is optional. |
+| `Processor.resume(bytes, max_words)` | Checks a save, and returns a processor that carries on from it. `max_words` is optional. |
 
-There are no limits unless you set them, and running out of memory stops the host. For a program
-that you don't trust, pass `max_words`, which covers its memory and scoreboard, and limit its cycles
-over all calls, as in `processor.run(limit - processor.cycles)`. A fresh budget for each call isn't
-enough, since choices can pile up from one solution to the next. A cycle adds at most one choice, of
-168 bytes, or one trail entry, of 16. A call of `set_memory` adds at most one entry.
+**There are no limits unless you set them,** and running out of memory stops the host. A program of
+16 bytes can ask for 80 GB. So for one that you don't trust, pass `max_words`, which covers its
+memory and scoreboard, and limit its cycles over all calls, as in
+`processor.run(limit - processor.cycles)`. A fresh budget for each call isn't enough, since choices
+can pile up from one solution to the next. A cycle adds at most one choice, of 168 bytes, or one
+trail entry, of 16. A call of `set_memory` adds at most one entry.
 
 A long search needs more cycles than its host has memory for choices, so a limit on cycles won't do.
 Run it in short slices, such as `run(10_000)`, and read `depth()` and `trail_size()` after every
@@ -91,7 +182,22 @@ fn improve(costs: [Int], bound: Int) {
 }
 ```
 
-On the demo's costs, a bound of 20 leaves 3 of its 12 rosters, which cost 19, 16 and 15.
+To run it, put it in src/main.stet, copy demo/roster.asm into src/, and add the lines below. `week`
+has the demo's costs, which say how much each of four people minds each of seven nights.
+
+```stet
+const week = [4, 2, 7, 1, 3, 6, 2, 1, 5, 1, 4, 2, 2, 8, 3, 6, 9, 7, 4, 3, 6, 9, 8, 2, 3, 5, 9, 4]
+
+fn main() { improve(week, 20) }
+```
+
+`stet run` then prints 3 rosters, where a search with no bound has 12.
+
+```text
+[0, 3, 1, 0, 2, 3, 1] costs 19
+[1, 2, 1, 0, 2, 3, 0] costs 16
+[1, 3, 1, 0, 2, 3, 0] costs 15
+```
 
 **Setting the word replaces the cost to beat, even if that was lower.** A search that's down to 15
 and is set to 20 can go on to yield 18 and 16, and end with 16 as its latest solution. So give every
@@ -160,6 +266,14 @@ fn search(path: Path, costs: [Int]) {
 }
 ```
 
+Run it like the host above, with the same roster.asm and `week`, and with the `main` below. It needs
+permission to edit roster.save, so first run `stet needs src/main.stet --fix`. The first run prints
+12 solutions, and a second finds the search over and prints only the best.
+
+```stet
+fn main() { search("roster.save", week) }
+```
+
 **Solutions that were found since the last save will come again** after a restart, with the same
 `solution_count`, so a host can tell which it has had. A fault is reported again, and a search
 that was over stays over. The same program and input, run to the same point with the same words set
@@ -171,7 +285,7 @@ on the way, always give the same bytes.
 | `BadSave.other_version(n)` | The save's version isn't 1. |
 | `BadSave.damaged` | Its size or its checksum is wrong. |
 | `BadSave.impossible` | It shows no damage, but breaks the format or a rule of the processor. |
-| `BadSave.too_many_cycles` | Its cycle count is 2^62 or more. |
+| `BadSave.too_many_cycles` | Its cycle count is 2^62 or more, or is negative. |
 | `DoesNotFit.memory(words, limit)` | Its memory and scoreboard together are over `max_words`. |
 
 **A checksum doesn't stop a forger.** A forged save that's accepted keeps the processor's rules from
@@ -200,78 +314,6 @@ or latest solution, and count its cycles from where it was resumed.
 So a save is at most 512 bytes, plus the program's bytes, 8 for each word of memory, scoreboard and
 latest solution, 168 for each open choice, and 16 for each trail entry.
 
-## The processor
-A word is a signed 64-bit number, and arithmetic wraps. There are 16 registers, and r0 is always 0.
-Memory and the scoreboard each have their own addresses, which count words from 0. **A failure
-restores the registers and memory, and never the scoreboard.** The instruction decides which one an
-address is in, and the assembler refuses an address that names the other.
-
-Below, `a` and `b` are registers. `x` is a constant, a register or their sum, and an `[address]` is
-the sum of a constant and up to two registers.
-
-| Instruction | What it does |
-|-|-|
-| `choose label` | Opens a choice, and carries on. A failure closes the choice and resumes at the label. |
-| `pick a, b, x` | Opens a choice that sets `a` to each number from `b` up to `x - 1` in turn, or fails if there are none. The choice stays open until its last number has failed. |
-| `fail` | Returns to the newest open choice. If there's none, the search is over. |
-| `commit` | Discards the newest choice, and changes no value. |
-| `mark a`, `commit_to x` | `mark` sets `a` to the number of open choices. `commit_to` discards all but the oldest `x`. |
-| `yield a, [address]` | Hands the host `a` words of memory as a solution. Asking for the next one is a failure. |
-| `load a, [address]`, `store a, [address]` | Read and write memory. |
-| `load_score a, [address]`, `store_score a, [address]` | Read and write the scoreboard. |
-| `set a, x` | Sets `a` to `x`. |
-| `add a, b, x`, and `sub mul div rem and or xor shl shr` | Set `a` from `b` and `x`. `div` rounds toward 0, `rem` has the sign of `b`, and `shr` shifts in zeros. |
-| `popcount a, x`, `ctz a, x` | Count the one bits, or the trailing zero bits, of `x`. |
-| `jump label`, `beq a, x, label`, and `bne blt ble bgt bge` | Jump always, or if `a` compares so with `x`. |
-| `call a, label`, `return a` | `call` puts the next instruction's number in `a`, and jumps. `return` jumps to that number. |
-
-**Faults.** The call fails with a `Fault`, which has the instruction's number from 0, if an address
-or a return is out of range, a divisor is 0, a shift isn't from 0 to 63, a commit names choices that
-aren't open, or the program runs past its end. That ends the search: it isn't a `fail`.
-
-**The trail** holds a word's old value at most once for each open choice, and nothing when none is
-open. A commit drops the entries that no remaining choice needs, so a loop that chooses, writes and
-commits doesn't grow it. Registers are copied into the choice, and aren't trailed.
-
-**Cycles.** An instruction takes one, and one more for each word that it trails, restores or yields.
-A commit takes one more for each trail entry of the choices that it discards. So if n nested choices
-each write a different word, committing them one by one takes about n²/2 cycles, and one `commit_to`
-about n. Resuming after a solution, and passing a pick that has run out, each cost what a `fail`
-does.
-
-**Assembly** has one instruction on a line, with an optional `label:` before it and `; comment`
-after it. A constant joins names and decimal or `0x` numbers with `+`, `-` and `*`, and each may
-have a minus sign, as in `n * -2`. `.const name n` names one, and `.memory name n` or `.scoreboard
-name n` reserves the next `n` words and names their first address. A directive can only use names
-from above it.
-
-**The input.** `.input n` says that the input is exactly `n` words. It reserves no memory and costs
-no cycles. A program may have one, with `n` from 0 to the size of all its ordinary memory. Loading
-it with any other length, even one that's longer than memory, fails with
-`DoesNotFit.declared_input(size, n)`, which prints as `the input has 36 words, and the program takes
-28`. **Without `.input`, any input that fits in memory is accepted,** so a short one ends in zeros,
-and a long one runs into the program's working memory.
-
-**The wrong memory.** A name from `.memory` belongs to ordinary memory, and a name from
-`.scoreboard` to the scoreboard. Every sum has a count for each of the two:
-- A name that's a term by itself counts 1 for its memory if it's added, and -1 if it's subtracted. A
-  minus sign on the name turns that round, so `x - -a` adds `a`.
-- A `.const` name carries both counts of the sum that defined it. If either doesn't fit a word, the
-  `.const` is refused as out of range. An address's own counts are exact at any size.
-- Numbers, registers, labels and products count nothing.
-
-An address is refused if its count isn't 0 for the memory that its instruction doesn't use, even in
-code that never runs. `yield` uses ordinary memory. The distance between two names of the same
-memory, `b - a`, may be used in either.
-
-```text
-line 36: '[best]' is on the scoreboard, and this instruction uses ordinary memory
-```
-
-Only addresses are checked, so any name may be a value or a size. **An address that reaches an
-instruction through a register isn't checked:** if `best` is on the scoreboard, `set r2, best` and
-then `store r1, [r2]` overwrites ordinary memory, with no error.
-
 ## Speed
 On one core of a shared 2.1 GHz Xeon, bench/main.stet runs 170 to 580 million cycles a second, and
 finds all 14,200 ways to place 12 queens in about 0.3 s.
@@ -285,80 +327,42 @@ The time to set a word doesn't grow with the size of memory.
 `assemble` takes linear time, and reads a million lines in under a second.
 
 ## What's proved, and what's tested
-**Proved: the processor does just what a plain one does.** plain_processor.stet and
-plain_memory.stet define a processor that has no trail, and copies all of memory at each choice. For
-every program and input, `run` and `next` give its solutions, faults and counts, and leave its
-registers, memory, scoreboard, choices and latest solution. `set_scoreboard` and `set_memory` match
-it too. The claims are in processor.stet.
+The processor is proved to do just what a plain one does, which has no trail and copies all of
+memory at each choice. That covers `run`, `next` and setting a word, for every program and input.
+The rules below have the same numbers in NOTES.md, which states them, and in proved.stet.
 
-**Proved of the plain processor** in proved.stet, and so true of the real one:
-- A failure puts the registers and memory back exactly as they were at the newest remaining choice,
-  apart from the register that a pick sets. That holds whatever ran in between, including newer
-  choices and their commits, and whatever words the host set.
-- The code after a `choose` runs first, and its alternative once, when that fails. A `pick` hands
-  out its numbers from the lowest up, each once. Only a failure or a commit removes a choice.
-- A commit discards just the choices that it names, and changes no value.
-- Only `store_score` and `set_scoreboard` change the scoreboard, and r0 is always 0.
-- A word is trailed at most once between choice operations, whether the program or the host writes
-  it. A cycle adds at most one choice or one trail entry, and so does `set_memory`.
-- Each yield is counted and becomes the latest solution. Only a yield changes that count or that
-  solution.
-- Pausing changes no solution, fault or count.
-- A search is only over after a failure with no choice open. A fault changes nothing.
+| Rule | What's proved |
+|-|-|
+| 1. Failure | A failure restores the registers and memory to the newest remaining choice, apart from the register that a pick sets, whatever the program and the host did in between. |
+| 2. The scoreboard | Only `store_score` and `set_scoreboard` change it. |
+| 3. Order | A `choose` and a `pick` try their alternatives in order, each once. Only a failure or a commit removes a choice. |
+| 4. Commits | A commit discards just the choices that it names, and changes no value. |
+| 5. The trail | A word is trailed at most once between choice operations, whoever writes it. |
+| 6. Counts | Pausing changes no solution, fault or count. Each yield, and nothing else, adds to the count of solutions and becomes the latest. |
+| 7. Bad programs | Loading accepts just the bytes that are well formed and fit, and reads each field from its place. A fault changes nothing, and a search is only over after a failure with no choice open. |
+| 8. The wrong memory | Given a sum's names, its counts and the checks on them are exact. That `assemble` finds each name and sign, checks every address and constant, picks the right memory and reports the right line is only tested. |
+| 9. The input | Bytes that declare a length load with no other. That `assemble` writes the right length is only tested. |
+| 10. Setting a word | The call sets that word and no other, and runs nothing. It's refused just if the address is out of range, and then changes nothing. |
+| 11. Resuming | A resumed search does just what it would have done. Its save is only refused for `max_words`, or at 2^62 cycles or more. A save's bytes don't depend on earlier pauses or resumes, and are within the size above. |
+| 12. Bad saves | A save that's cut short, lengthened or changed in one byte is refused. Wider damage is left to the checksum, which could miss it. Any save that's accepted keeps the processor's rules from there on, and r0 is always 0 after loading or resuming. |
+| 13. The host's safety | Assembling, loading, setting a word, saving and resuming never panic. `run` and `next` only panic at the two checks below. Assembling, loading, saving, resuming and `run` always end. A cycle, or a call of `set_memory`, adds at most one choice or trail entry. |
+| 14. The roster demo | Nothing is proved. Tests compare it with every roster's exact total, on random costs of all sizes. |
 
-**Proved of setting a word** in processor.stet and proved.stet:
-- Just afterward, it has that value, and every other word of memory and the scoreboard is as it was.
-  A later failure can still undo a word of memory.
-- A call is refused just if its address is out of range. It then changes nothing, and its error has
-  that address and says which memory it missed. Neither call panics.
-- The call itself changes no register, choice, cycle count or latest solution, nor the count of
-  solutions. A fault is reported again, and a search that's over stays over.
-- The rules for saves below still hold afterward, so a save holds the new value.
+**Two limits are checked at run time.** `run` and `next` panic if 2^32 choices would be open, which
+takes over 700 GB, or if the cycle count would reach 2^63. It isn't proved that the second check
+passes every lower count. `stet add` reports both, along with a guard that's proved never to fail,
+and two loops. The one in `run` is proved to end, and `next` runs as long as the program does. No
+proof covers running out of memory, or how much time or memory a call takes.
 
-**Proved of saves** in saving.stet and proved.stet. plain_save.stet says what one holds.
-- A search that's saved and resumed, at any points and any number of times, does just what it would
-  have done. Its save is refused just if it needs more than `max_words`, or has run 2^62 cycles or
-  more.
-- A save's bytes don't depend on any earlier pause or resume, and are within the size above.
-- A save that's cut short, lengthened or changed in any one byte is refused. Wider damage is left to
-  the checksum, which could miss it by chance.
-- Any bytes that are accepted, even forged ones, give a processor that keeps the rules above from
-  there on, with a program that loading would accept. That doesn't mean that a real search reached
-  its values or counts.
-- Saving and resuming never panic, and always end.
+**The rest is only tested:**
+- The proofs take what an instruction computes and costs, and when it faults, from
+  plain_processor.stet, and a save's layout from plain_save.stet. Only tests check that those agree
+  with this page.
+- "Well formed" goes by isa.stet's table of opcodes. Only tests check which byte stands for which,
+  and that an instruction which just reads r0 is accepted.
+- Only tests check the bytes and errors that `assemble` gives, the reason that loading or resuming
+  gives for a refusal, the messages, the demos, and the hosts on this page, which are in demo/ too.
 
-**Proved of bad input.** Loading accepts just the bytes that are well formed and fit, and reads each
-field from its place. If the bytes declare an input's length, no other length fits. That `assemble`
-puts the length from `.input` there is only tested. Loading and `assemble` never panic, and they and
-`run` always end. `run` and `next` never panic, except at the two checks below.
-
-**Partly proved: an address that names the wrong memory is refused.** Given the names in a sum, its
-counts are proved exact, and so are the checks that an address's count is 0 and that a constant's
-counts fit a word. The rest is only tested: that `assemble` finds each name and its sign, applies
-those checks to every address and constant, picks the right memory, and reports the right line.
-
-**Checked at run time.** `run` and `next` can panic in two places, which `stet add` reports: if 2^32
-choices would be open, which takes over 700 GB, and if the cycle count would reach 2^63. It isn't
-proved that the check on cycles passes every lower count. `stet add` reports one guard too, which is
-proved never to fail.
-
-**Where the proofs stop.**
-- They don't cover running out of memory, or how much time or memory a call takes. `stet add`
-  reports two loops that may not end. The one in `run` is proved to end, and `next` runs as long as
-  the program does.
-- What an instruction computes and costs, and when it faults, is what plain_processor.stet says.
-  That this is what the sections above say is only tested.
-- "Well formed" goes by isa.stet's table of which instructions write a register. That an instruction
-  which only reads r0 is accepted is only tested.
-
-**Only tested:** the bytes and errors that `assemble` gives, which byte stands for which opcode, the
-reason that loading or resuming gives for a refusal, that a save is laid out as the table above
-says, and the messages. Random programs, set words, resumed searches and forged saves are also run
-side by side with a separate model in tests/, which reads the bytes itself. A host like the one that
-saves above is run through simulated crashes. test/large.stet tries a million open choices and their
-save, ten million trailed words, twenty million set words, 300,000 instructions and a chain of a
-million constants.
-
-The demos are only tested, and so are the two roster hosts above, whose code is in demo/ too. The
-roster's solutions are compared with every week's exact total, on random costs of all sizes. The
-hosts are given random bounds, and saves for other costs.
+The tests also run random programs, set words, resumed searches and forged saves beside a separate
+model, and put a host like the one that saves through simulated crashes. test/large.stet tries large
+cases, such as a million open choices and ten million trailed words.

@@ -1,9 +1,10 @@
 import system { FakeStdout }
-import ./helpers { costs_of, is_in_readme, remaining_rosters, week }
+import ./helpers { costs_of, is_in_readme, is_output_in_readme, readme, remaining_rosters, week }
 
 const this_host: Str = embed "bound_host.stet"
 
 expect is_in_readme(this_host)
+expect readme.contains("const week = {week}\n")
 
 fn next_cost(edit processor: Processor) -> Int? { processor.next()?.registers[2] }
 
@@ -12,6 +13,7 @@ test "a bound at the start leaves just the cheaper rosters" {
   with Console = edit stdout { improve(week, 20) }
   expect stdout.out.utf8_lossy().lines().map(line => line.cut(']').1 else line)
     == [" costs 19", " costs 16", " costs 15"]
+  expect is_output_in_readme(stdout.out.utf8_lossy())
 }
 
 test "a bound that no roster beats prints nothing, and succeeds" {

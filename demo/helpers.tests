@@ -27,7 +27,7 @@ pub fn remaining_rosters(edit processor: Processor) -> List<Roster> {
 
 pub fn costs_of(rosters: [Roster]) -> List<Int> { rosters.map(roster => roster.cost) }
 
-const readme: Str = embed "../README.md"
+pub const readme: Str = embed "../README.md"
 
 // Whether README.md has an example that's just this host, from its first constant on.
 pub fn is_in_readme(host: Text) -> Bool {
